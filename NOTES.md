@@ -1,0 +1,14 @@
+# Notes
+
+## Open questions about the spec
+- **How can a replay's step become impossible, if the same actions give the same hour?** Only if the hour has already gone differently. So a replay starts at the present minute, and takes the steps that the earlier loop took from that minute on. One that starts at 3:00 is never stopped.
+- **Which loop is "last time"?** The latest one in which you stood in the same room at the same minute. An event is familiar if you've seen it in any loop.
+- **Should knowledge outlast the program?** The spec only speaks of resets, so nothing is saved.
+
+## Rules that must always hold
+1. If I do the same things, I get the same hour, whatever I know and whichever loop it is.
+2. When I wake at three, everything is back where it was, and I've forgotten nothing.
+3. A replay does just what I did before, and stops at my chosen moment or at the first step that I can't take, and nowhere else.
+4. If something in front of me differs from last time, I'm told, even if it's something that fails to happen.
+5. I read an event in full the first time, beside what happened last time, and only a phrase after that.
+6. The tower can be saved, but only with something that I learned in an earlier loop.
