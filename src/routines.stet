@@ -62,7 +62,7 @@ fn ines_destination(hour: Hour) -> Room {
 }
 
 fn teddy_destination(hour: Hour) -> Room {
-  if hour.is_teddy_drunk or (hour.ring is :lost and hour.minute > 30) { return :cellar }
+  if hour.is_teddy_drunk or (hour.is_teddy_ringless() and hour.minute > 30) { return :cellar }
   if hour.minute < 38 { :garden } else { :kitchen }
 }
 

@@ -74,7 +74,8 @@ fn Scene.has_cause(self, hour: Hour) -> Bool {
       not hour.is_pip_knighted
     :ines_portrays_pip | :pip_challenges_odile => hour.is_pip_knighted
     :teddy_loses_ring => hour.ring is :in_hand
-    :dog_finds_ring | :teddy_finds_brandy => hour.ring is :lost
+    :dog_finds_ring => hour.ring is :lost
+    :teddy_finds_brandy => hour.is_teddy_ringless()
     :teddy_rehearses => hour.ring is :safe
     :teddy_sings => hour.is_teddy_drunk
     :colonel_funks_it | :colonel_reads_letter => hour.courtship is :unspoken
