@@ -1,0 +1,107 @@
+// One minute of the hour, and how much of it the caterer gets to see.
+import ./actions { Action, Deed, attempt }
+import ./endings { Fall, Fate, fall, fates }
+import ./hour { Guest, Hour, Secret }
+import ./house { Room }
+import ./routines { move_guests }
+import ./scenes { Scene, play_scenes }
+
+// Anything that can be seen, and so can differ from one loop to the next.
+pub type Sight =
+  | guest(Guest)
+  | prop(Prop)
+  | leaving(Guest, Room)
+  | scene(Scene)
+  | fall(Fall)
+  | tower_stands
+  | fate(Fate)
+
+// Whether this is a state of affairs that goes on from minute to minute, and not an event.
+pub fn Sight.is_lasting(self) -> Bool { self is :guest(_) | :prop(_) }
+
+pub fn Sight.reveals(self, secret: Secret) -> Bool {
+  self is :scene(scene) and scene.reveals == secret
+}
+
+// The marks that the hour leaves on a room.
+pub type Prop =
+  | dog_tied
+  | warm_magnum
+  | iced_magnum
+  | shards
+  | empty_magnum
+  | sunlight
+  | sagging_tower
+  | tail
+  | puddle
+  | drunk_teddy
+
+// Returns none if the prop is nowhere to be seen.
+fn Prop.place(self, hour: Hour) -> Room? {
+  match self {
+    :dog_tied if hour.dog is :tied => :terrace
+    :warm_magnum if hour.magnum is :in_sun => :terrace
+    :iced_magnum if hour.magnum is :on_ice => :terrace
+    :shards if hour.magnum is :smashed => :terrace
+    :empty_magnum if hour.magnum is :burst => :terrace
+    :sunlight if hour.are_curtains_open => :ballroom
+    :sagging_tower if hour.is_caramel_soft => :ballroom
+    :tail if hour.dog is :under_table => :ballroom
+    :puddle if hour.is_floor_wet => :ballroom
+    :drunk_teddy if hour.is_teddy_drunk => hour.place_of(:teddy)
+    else => none
+  }
+}
+
+pub data Turn { hour: Hour, deed: Deed?, sights: List<Sight> }
+
+// The caterer acts first, then the guests walk, and then scenes play. Fails with a Refusal if the
+// action is impossible.
+pub fn take_turn(before: Hour, action: Action) -> Turn {
+  claim if succeeds { result.hour.minute == before.minute + 1 }
+
+  deed = attempt(before, action)
+  var hour = copy before
+  if action is :go(room) { hour.room = room }
+  if deed is some(done) { done.apply(edit hour) }
+  hour.minute += 1
+
+  // The gong summons the caterer too, so that no loop ends without its clue.
+  if hour.is_over() { hour.room = :ballroom }
+  move_guests(edit hour)
+  scenes = play_scenes(edit hour)
+  sights = if hour.is_over() { finale(hour) } else { view(before, hour, scenes) }
+  Turn { hour, deed, sights }
+}
+
+// What the caterer sees on waking.
+pub fn opening_sights() -> List<Sight> { view(Hour {}, Hour {}, []) }
+
+fn view(before: Hour, hour: Hour, scenes: [Scene]) -> List<Sight> {
+  var sights = List<Sight>()
+  for guest in Guest.all {
+    is_hidden = guest is :admiral and hour.dog is :under_table
+    if hour.is_here(guest) {
+      if not is_hidden { sights.push(:guest(guest)) }
+    } else if before.place_of(guest) == hour.room {
+      sights.push(:leaving(guest, hour.place_of(guest)))
+    }
+  }
+
+  for scene in scenes {
+    if scene.room == hour.room { sights.push(:scene(scene)) }
+  }
+
+  for prop in Prop.all {
+    if prop.place(hour) == hour.room { sights.push(:prop(prop)) }
+  }
+
+  sights
+}
+
+fn finale(hour: Hour) -> List<Sight> {
+  if fall(hour) is some(cause) { return [:fall(cause)] }
+  var sights: List<Sight> = [:tower_stands]
+  for fate in fates(hour) { sights.push(:fate(fate)) }
+  sights
+}

@@ -1,0 +1,67 @@
+import ./minutes { Minute }
+
+// Each errand's actions begin at its minute, and the caterer waits in between.
+data Errand { minute: Minute, actions: List<Action> }
+
+fn at(minute: Minute, take actions: List<Action>) -> Errand { Errand { minute, actions } }
+
+fn last_hour(errands: [Errand]) -> Hour {
+  var hour = Hour {}
+  for errand in errands {
+    expect hour.minute <= errand.minute
+    while hour.minute < errand.minute { hour = take_turn(hour, :wait).hour }
+    for action in errand.actions { hour = take_turn(hour, action).hour }
+  }
+
+  while not hour.is_over() { hour = take_turn(hour, :wait).hour }
+  hour
+}
+
+const knight = at(0, [:tell(:pip, :knight)])
+const fetch_ice = at(1, [:get(:towel), :go(:cellar), :get(:ice), :go(:kitchen), :go(:garden)])
+const find_ring = at(7, [:get(:ring), :give(:ring, :teddy)])
+const chill = at(10, [:go(:terrace), :use(:ice), :go(:ballroom)])
+const mop = at(54, [:use(:towel)])
+
+test "preventing each accident exposes the next" {
+  expect fall(last_hour([])) == :dog_bolts
+  expect fall(last_hour([knight])) == :cork
+  expect fall(last_hour([knight, fetch_ice, chill])) == :teddy
+  expect fall(last_hour([knight, fetch_ice, find_ring, chill])) == :puddle
+  expect fall(last_hour([knight, fetch_ice, find_ring, chill, mop])) is none
+}
+
+const wait_with_sausage = at(0, [:get(:sausage), :go(:ballroom)])
+const send_ines = at(2, [:tell(:ines, :rainbow)])
+const matchmake = at(15, [:tell(:odile, :letter)])
+const lure = at(30, [:go(:kitchen), :use(:sausage), :go(:ballroom)])
+const hand_back = at(33, [:give(:dog, :odile)])
+
+test "catching the dog leads through other accidents" {
+  expect fall(last_hour([wait_with_sausage, lure])) == :dog_leaps
+  expect fall(last_hour([wait_with_sausage, lure, hand_back])) == :saber
+  expect fall(last_hour([wait_with_sausage, matchmake, lure, hand_back])) == :sun
+  expect fall(last_hour([wait_with_sausage, send_ines, matchmake, lure, hand_back])) is none
+}
+
+test "a dog who's caught too soon never finds the ring" {
+  early_lure = at(19, [:go(:terrace), :use(:sausage), :go(:ballroom), :talk(:odile)])
+  expect fall(last_hour([wait_with_sausage, send_ines, matchmake, early_lure])) == :teddy
+}
+
+test "all four secrets make everyone happy" {
+  hour = last_hour([
+    knight,
+    at(1, [:go(:garden), :tell(:teddy, :ring), :go(:terrace), :tell(:odile, :letter)]),
+    at(5, [:go(:ballroom), :tell(:ines, :rainbow)]),
+  ])
+  expect fall(hour) is none
+  expect fates(hour).all(fate => fate.is_happy)
+}
+
+test "only the caterer's own room is seen" {
+  before = Hour { minute: 1 }
+  expect take_turn(before, :wait).sights == [:guest(:pip), :scene(:pip_tries_colander)]
+  expect take_turn(before, :go(:garden)).sights == [:guest(:teddy)]
+  expect take_turn(Hour { minute: 4 }, :wait).sights == [:leaving(:pip, :ballroom)]
+}
