@@ -1,0 +1,109 @@
+// Decides what's worth telling about each minute, by comparing it with the caterer's memory.
+import ./actions { Action, Deed }
+import ./hour { Secret }
+import ./house { Room }
+import ./minutes { Minute }
+import ./turns { Sight, Turn }
+
+pub data Spot { minute: Minute, room: Room }
+
+// All that the caterer knows.
+pub data Memory {
+  views: Map<Spot, List<Sight>> = Map(),  // what was there last time
+  outcomes: Map<Action, Deed> = Map(),    // how each action turned out last time
+  seen: Set<Sight> = Set(),
+  done: Set<Deed> = Set(),
+  visited: Set<Room> = Set(),
+}
+
+pub fn Memory.knows(self, secret: Secret) -> Bool { @seen.any(sight => sight.reveals(secret)) }
+
+pub data DeedReport {
+  deed: Deed,
+  is_new: Bool,
+  last_time: Deed?,  // how the same action last turned out, if that was different
+}
+
+// What there is to tell about one minute.
+pub data Report {
+  spot: Spot,
+  has_entered: Bool,  // the caterer has just walked in, or woken
+  is_new_room: Bool,
+  deed: DeedReport?,
+  sights: List<Sight>,    // everything in view, whether or not it's worth telling
+  appeared: List<Sight>,  // not in view a minute ago
+  new: List<Sight>,       // never seen before
+  changes: Changes,
+  learned: List<Secret>,
+}
+
+// How a spot differs from last time.
+pub data Changes { gained: List<Sight> = [], missing: List<Sight> = [] }
+
+pub fn Changes.is_empty(self) -> Bool { @gained.is_empty() and @missing.is_empty() }
+
+// The minute that was told last. The player has heard of all of its changes, either then or
+// earlier in the same stay in the room.
+pub data Stay { room: Room? = none, sights: List<Sight> = [], changes: Changes = Changes {} }
+
+pub type Narrator { pub readonly memory: Memory = Memory {}, pub readonly stay: Stay = Stay {} }
+
+pub fn Narrator.new() -> Narrator { Narrator {} }
+
+pub fn Narrator.begin_loop(edit self) { @stay = Stay {} }
+
+pub fn Narrator.witness(edit self, action: Action, turn: Turn) -> Report {
+  spot = Spot { minute: turn.hour.minute, room: turn.hour.room }
+  has_entered = @stay.room != spot.room
+  if has_entered { @stay = Stay {} }
+  changes = if @memory.views.get(spot) is some(last) {
+    Changes { gained: without(turn.sights, last), missing: without(last, turn.sights) }
+  } else {
+    Changes {}
+  }
+
+  report = Report {
+    spot,
+    has_entered,
+    is_new_room: not @memory.visited.has(spot.room),
+    deed: turn.deed.map(deed => @memory.judge(action, deed)),
+    sights: turn.sights,
+    appeared: without(turn.sights, @stay.sights),
+    new: turn.sights.filter(sight => not @memory.seen.has(sight)),
+    changes: Changes {
+      gained: untold(changes.gained, @stay.changes.gained),
+      missing: untold(changes.missing, @stay.changes.missing),
+    },
+    learned: Secret.all.filter(secret => {
+      turn.sights.any(sight => sight.reveals(secret)) and not @memory.knows(secret)
+    }),
+  }
+
+  @stay = Stay { room: spot.room, sights: turn.sights, changes }
+  @memory.record(spot, action, turn)
+  report
+}
+
+fn without(sights: [Sight], others: [Sight]) -> List<Sight> {
+  sights.filter(sight => not others.has(sight))
+}
+
+// A lasting difference, such as an absent guest, is told when it begins and not every minute.
+fn untold(differences: [Sight], told: [Sight]) -> List<Sight> {
+  differences.filter(sight => not (sight.is_lasting() and told.has(sight)))
+}
+
+fn Memory.judge(self, action: Action, deed: Deed) -> DeedReport {
+  last_time: Deed? = if @outcomes.get(action) is some(last) and last != deed { last } else { none }
+  DeedReport { deed, is_new: not @done.has(deed), last_time }
+}
+
+fn Memory.record(edit self, spot: Spot, action: Action, turn: Turn) {
+  @views[spot] = turn.sights
+  @seen.extend(turn.sights)
+  @visited.add(spot.room)
+  if turn.deed is some(deed) {
+    @outcomes[action] = deed
+    @done.add(deed)
+  }
+}

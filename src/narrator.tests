@@ -1,0 +1,48 @@
+import ./hour { Hour }
+
+fn Narrator.watch(edit self, minute: Minute, room: Room, take sights: List<Sight>) -> Report {
+  @witness(:wait, Turn { hour: Hour { minute, room }, deed: none, sights })
+}
+
+test "an event is new once, and is compared with the latest loop that saw its spot" {
+  var narrator = Narrator()
+  first = narrator.watch(20, :terrace, [:scene(:pip_frees_dog)])
+  expect first.new == [:scene(:pip_frees_dog)] and first.changes.is_empty()
+  expect first.learned == [:knight]
+
+  narrator.begin_loop()
+  second = narrator.watch(20, :terrace, [:scene(:dog_naps)])
+  expect second.new == [:scene(:dog_naps)]
+  expect second.changes == Changes { gained: second.sights, missing: first.sights }
+
+  narrator.begin_loop()
+  expect narrator.watch(20, :cellar, []).changes.is_empty()
+
+  narrator.begin_loop()
+  fourth = narrator.watch(20, :terrace, [:scene(:pip_frees_dog)])
+  expect fourth.new.is_empty() and fourth.learned.is_empty()
+  expect fourth.changes == Changes { gained: first.sights, missing: second.sights }
+}
+
+test "a lasting difference is told once in each stay" {
+  var narrator = Narrator()
+  for minute in 1..=4 { _ = narrator.watch(minute, :garden, [:guest(:teddy)]) }
+  narrator.begin_loop()
+  expect narrator.watch(1, :garden, []).changes.missing == [:guest(:teddy)]
+  expect narrator.watch(2, :garden, []).changes.is_empty()
+  _ = narrator.watch(3, :kitchen, [])
+  expect narrator.watch(4, :garden, []).changes.missing == [:guest(:teddy)]
+}
+
+fn Narrator.ask_teddy(edit self, deed: Deed) -> DeedReport? {
+  @witness(:talk(:teddy), Turn { hour: Hour {}, deed, sights: [] }).deed
+}
+
+test "an action's outcome is set beside its last one" {
+  var narrator = Narrator()
+  fine = Deed.teddy_is_fine
+  frantic = Deed.teddy_is_frantic
+  expect narrator.ask_teddy(fine) == DeedReport { deed: fine, is_new: true, last_time: none }
+  expect narrator.ask_teddy(fine) == DeedReport { deed: fine, is_new: false, last_time: none }
+  expect narrator.ask_teddy(frantic) == DeedReport { deed: frantic, is_new: true, last_time: fine }
+}
