@@ -19,7 +19,8 @@ pub table deed_words(deed: Deed) -> Words {
   :take_ice                => Words(
     "filling the ice bucket",
     """
-      You fill the only bucket from the ice chest. It was a fine bucket once, under some earlier king.
+      You fill the only bucket from the ice chest. It was a fine bucket once, under some earlier
+      king.
       """,
   )
 
@@ -41,8 +42,8 @@ pub table deed_words(deed: Deed) -> Words {
   :tug_at_dog              => Words(
     "Admiral declining to budge",
     """
-      You pull. Admiral's skin comes some of the way with you, but Admiral stays where he is. He only
-      works for food.
+      You pull. Admiral's skin comes some of the way with you, but Admiral stays where he is. He
+      only works for food.
       """,
   )
 
@@ -57,16 +58,16 @@ pub table deed_words(deed: Deed) -> Words {
   :mop_floor               => Words(
     "mopping up the puddle",
     """
-      You drop to your knees among the good shoes and mop until the floor squeaks. Nobody notices. It
-      is the essence of catering.
+      You drop to your knees among the good shoes and mop until the floor squeaks. Nobody notices.
+      It is the essence of catering.
       """,
   )
 
   :fumble_knot             => Words(
     "Admiral slipping your knot",
     """
-      You tie Admiral to the nearest solid object. He reverses out of the arrangement and sits on your
-      foot. He only stays where Odile puts him.
+      You tie Admiral to the nearest solid object. He reverses out of the arrangement and sits on
+      your foot. He only stays where Odile puts him.
       """,
   )
 
@@ -89,48 +90,48 @@ pub table deed_words(deed: Deed) -> Words {
   :feed_dog                => Words(
     "Admiral absorbing a sausage",
     """
-      The sausage ceases to exist. Admiral would follow you to the ends of the earth, if he weren't on
-      a lead.
+      The sausage ceases to exist. Admiral would follow you to the ends of the earth, if he weren't
+      on a lead.
       """,
   )
 
   :lure_dog                => Words(
     "winning Admiral with a sausage",
     """
-      The sausage ceases to exist. Admiral looks at your apron, where sausages come from, and falls in
-      at your heels. You have a dog now, until you can get him back to his owner.
+      The sausage ceases to exist. Admiral looks at your apron, where sausages come from, and falls
+      in at your heels. You have a dog now, until you can get him back to his owner.
       """,
   )
 
   :return_dog              => Words(
     "handing Admiral back to Odile",
     """
-      Odile takes the lead between two fingers. "He has been enjoying himself," she says. "I can smell
-      it. He will sit on the terrace until he is sorry, and I shall have to supervise."
+      Odile takes the lead between two fingers. "He has been enjoying himself," she says. "I can
+      smell it. He will sit on the terrace until he is sorry, and I shall have to supervise."
       """,
   )
 
   :return_ring             => Words(
     "giving Teddy the ring",
     """
-      You drop the ring into Teddy's palm. He looks at you as people look at lifeboats, and buttons it
-      into his waistcoat.
+      You drop the ring into Teddy's palm. He looks at you as people look at lifeboats, and buttons
+      it into his waistcoat.
       """,
   )
 
   :return_ring_late        => Words(
     "giving Teddy the ring, too late",
     """
-      "Both of them!" says Teddy, gazing at the ring, and gets it into his pocket on the third try. He
-      has nothing left to drink about, but he is still extremely drunk.
+      "Both of them!" says Teddy, gazing at the ring, and gets it into his pocket on the third try.
+      He has nothing left to drink about, but he is still extremely drunk.
       """,
   )
 
   :sober_teddy             => Words(
     "sobering Teddy up",
     """
-      Teddy drinks the coffee. His eyes, one after the other, come to the front. He feels the ring in
-      his pocket, corks the brandy, and apologizes to you and the furniture.
+      Teddy drinks the coffee. His eyes, one after the other, come to the front. He feels the ring
+      in his pocket, corks the brandy, and apologizes to you and the furniture.
       """,
   )
 
@@ -145,16 +146,16 @@ pub table deed_words(deed: Deed) -> Words {
     "knighting Pip",
     """
       "Sir Pip," you say, "I know what you are, and I have a tower that needs guarding." She goes
-      white with joy. You dub her on both shoulders with a wooden spoon, and she takes it from you and
-      shoulders it.
+      white with joy. You dub her on both shoulders with a wooden spoon, and she takes it from you
+      and shoulders it.
       """,
   )
 
   :warn_teddy              => Words(
     "warning Teddy about the ring",
     """
-      You tell Teddy just what he's about to do with that ring, and what noise the fountain will make.
-      It sounds so like him that he buttons it into his waistcoat at once.
+      You tell Teddy just what he's about to do with that ring, and what noise the fountain will
+      make. It sounds so like him that he buttons it into his waistcoat at once.
       """,
   )
 
@@ -177,16 +178,17 @@ pub table deed_words(deed: Deed) -> Words {
   :tell_odile              => Words(
     "telling Odile about the letter",
     """
-      You tell Odile what the Colonel writes in the library, regatta and all. For a while she watches
-      the middle distance. "The idiot," she says, quite softly. "I shall see to it at half past."
+      You tell Odile what the Colonel writes in the library, regatta and all. For a while she
+      watches the middle distance. "The idiot," she says, quite softly. "I shall see to it at half
+      past."
       """,
   )
 
   :tell_odile_late         => Words(
     "telling Odile, too late",
     """
-      You tell Odile about the letter. Her hand goes to her collar. "Not now," she says. "Not with the
-      vows so close; I should cry in the wrong place. You might have told me before half past."
+      You tell Odile about the letter. Her hand goes to her collar. "Not now," she says. "Not with
+      the vows so close; I should cry in the wrong place. You might have told me before half past."
       """,
   )
 
@@ -201,8 +203,8 @@ pub table deed_words(deed: Deed) -> Words {
   :tell_ines               => Words(
     "promising Ines a rainbow",
     """
-      "The fountain," you tell Ines. "At 3:47. A rainbow you could hang a coat on." She searches your
-      face for signs of a joke, and starts folding her tripod.
+      "The fountain," you tell Ines. "At 3:47. A rainbow you could hang a coat on." She searches
+      your face for signs of a joke, and starts folding her tripod.
       """,
   )
 
@@ -224,8 +226,8 @@ pub table deed_words(deed: Deed) -> Words {
   :pip_is_sorry            => Words(
     "Pip regretting her quest",
     """
-      "He was supposed to be grateful and follow me," says Pip. "If I'd had a proper quest, I wouldn't
-      have needed him."
+      "He was supposed to be grateful and follow me," says Pip. "If I'd had a proper quest, I
+      wouldn't have needed him."
       """,
   )
 
@@ -241,7 +243,8 @@ pub table deed_words(deed: Deed) -> Words {
     "Odile on the Colonel's forecasts",
     """
       "I have been to nineteen weddings with that man," says Odile, of the Colonel, "and at each he
-      has told me the forecast and shut himself in the library. I often wonder what he does in there."
+      has told me the forecast and shut himself in the library. I often wonder what he does in
+      there."
       """,
   )
 
@@ -295,8 +298,8 @@ pub table deed_words(deed: Deed) -> Words {
   :teddy_is_fine           => Words(
     "Teddy promising a flourish",
     """
-      "Anyone can just hand over a ring," says Teddy. "I thought I'd add a bit of a flourish. Stay and
-      watch, I've nearly got it."
+      "Anyone can just hand over a ring," says Teddy. "I thought I'd add a bit of a flourish. Stay
+      and watch, I've nearly got it."
       """,
   )
 
@@ -311,16 +314,16 @@ pub table deed_words(deed: Deed) -> Words {
   :teddy_is_drunk          => Words(
     "Teddy calling you his best friend",
     """
-      Teddy tells you that you're his best friend, and asks your name. It would take the ring and some
-      very strong coffee to make a best man of this.
+      Teddy tells you that you're his best friend, and asks your name. It would take the ring and
+      some very strong coffee to make a best man of this.
       """,
   )
 
   :teddy_is_grateful       => Words(
     "Teddy swearing off flourishes",
     """
-      "No flourishes," says Teddy, with his hand on his pocket. "I'm just going to hand it over, like
-      a coward."
+      "No flourishes," says Teddy, with his hand on his pocket. "I'm just going to hand it over,
+      like a coward."
       """,
   )
 

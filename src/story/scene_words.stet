@@ -5,16 +5,16 @@ pub table scene_words(scene: Scene) -> Words {
   :pip_tries_colander    => Words(
     "Pip trying on your colander",
     """
-      Pip, the flower girl, has dumped her petals in the sink. She lowers your best colander onto her
-      head, studies herself in the side of the kettle, and gives one grave nod.
+      Pip, the flower girl, has dumped her petals in the sink. She lowers your best colander onto
+      her head, studies herself in the side of the kettle, and gives one grave nod.
       """,
   )
 
   :colonel_picks_magnum  => Words(
     "the Colonel choosing his magnum",
     """
-      The bride's grandfather is inspecting the wine racks as if they had turned out late for parade.
-      He is wearing a saber. "You," the Colonel tells the largest magnum of champagne, "have
+      The bride's grandfather is inspecting the wine racks as if they had turned out late for
+      parade. He is wearing a saber. "You," the Colonel tells the largest magnum of champagne, "have
       volunteered."
       """,
   )
@@ -22,8 +22,8 @@ pub table scene_words(scene: Scene) -> Words {
   :ines_meters_gloom     => Words(
     "Ines despairing of the light",
     """
-      Ines, the photographer, holds her light meter up to your tower, reads it, and shakes it. "I was
-      promised a wedding," she says, "and I have been given a mine."
+      Ines, the photographer, holds her light meter up to your tower, reads it, and shakes it. "I
+      was promised a wedding," she says, "and I have been given a mine."
       """,
   )
 
@@ -38,17 +38,17 @@ pub table scene_words(scene: Scene) -> Words {
   :teddy_loses_ring      => Words(
     "Teddy losing the ring",
     """
-      Teddy, the best man, is practicing a flourish. The wedding ring goes up, flashing, and he holds
-      out his hand for it. He goes on holding it out. Behind him, where only you are looking, the
-      fountain says plip.
+      Teddy, the best man, is practicing a flourish. The wedding ring goes up, flashing, and he
+      holds out his hand for it. He goes on holding it out. Behind him, where only you are looking,
+      the fountain says plip.
       """,
   )
 
   :ines_shoos_pip        => Words(
     "Ines shooing Pip",
     """
-      Pip asks whether the tower has any enemies. "Take that thing off your head and try to look like
-      a flower," says Ines. Pip looks like a thistle.
+      Pip asks whether the tower has any enemies. "Take that thing off your head and try to look
+      like a flower," says Ines. Pip looks like a thistle.
       """,
   )
 
@@ -72,17 +72,17 @@ pub table scene_words(scene: Scene) -> Words {
   :odile_sets_a_time     => Words(
     "Odile naming a time and place",
     """
-      The Colonel stands his magnum on the railing, in full sun. "Odile," he says. "For some time now
-      I have felt." "Yes, Aubrey, so I gather. The library, at half past. I should like to compose
-      myself first." He salutes, for lack of any other idea.
+      The Colonel stands his magnum on the railing, in full sun. "Odile," he says. "For some time
+      now I have felt." "Yes, Aubrey, so I gather. The library, at half past. I should like to
+      compose myself first." He salutes, for lack of any other idea.
       """,
   )
 
   :teddy_shoos_pip       => Words(
     "Teddy shooing Pip",
     """
-      Pip asks Teddy whether he is in distress, and if so whether he'd like rescuing. He tells her to
-      run along and play. She looks up at the terrace, where somebody else is plainly being held
+      Pip asks Teddy whether he is in distress, and if so whether he'd like rescuing. He tells her
+      to run along and play. She looks up at the terrace, where somebody else is plainly being held
       against his will.
       """,
   )
@@ -90,17 +90,17 @@ pub table scene_words(scene: Scene) -> Words {
   :colonel_hides_page    => Words(
     "the Colonel hiding a page from Ines",
     """
-      Ines tries the light at the library desk, where the Colonel is writing. He throws himself across
-      the page as if it were a grenade. "Laundry list," he says. It runs to four sheets, and he has
-      been crying.
+      Ines tries the light at the library desk, where the Colonel is writing. He throws himself
+      across the page as if it were a grenade. "Laundry list," he says. It runs to four sheets, and
+      he has been crying.
       """,
   )
 
   :odile_takes_chair     => Words(
     "Odile claiming the armchair",
     """
-      Odile tries three chairs and settles in the one facing the curtains, where the shade is deepest.
-      She has not been touched by direct sunlight since 1974.
+      Odile tries three chairs and settles in the one facing the curtains, where the shade is
+      deepest. She has not been touched by direct sunlight since 1974.
       """,
   )
 
@@ -108,8 +108,8 @@ pub table scene_words(scene: Scene) -> Words {
     "Pip freeing Admiral",
     """
       Pip kneels and lifts one of Admiral's ears. "I'm not really a flower girl," she whispers into
-      it. "I'm a knight. Only nobody will give me a quest, so I've had to think of one." She pulls the
-      bow undone. "Prisoner, you are free."
+      it. "I'm a knight. Only nobody will give me a quest, so I've had to think of one." She pulls
+      the bow undone. "Prisoner, you are free."
       """,
   )
 
@@ -124,8 +124,8 @@ pub table scene_words(scene: Scene) -> Words {
   :dog_naps              => Words(
     "Admiral napping, unrescued",
     """
-      Nobody rescues Admiral. He walks to the end of his lead, finds that it is still there, and pours
-      himself onto the flagstones for a nap. Above him the magnum goes on getting warmer.
+      Nobody rescues Admiral. He walks to the end of his lead, finds that it is still there, and
+      pours himself onto the flagstones for a nap. Above him the magnum goes on getting warmer.
       """,
   )
 
@@ -165,26 +165,26 @@ pub table scene_words(scene: Scene) -> Words {
   :odile_proposes        => Words(
     "Odile proposing",
     """
-      Odile holds out her hand for the letter, reads all four pages, and corrects a comma. "Forty-one
-      years, Aubrey. We might have had a boat by now. Will you marry me, or shall I wait for it in
-      writing?" The Colonel is understood to surrender.
+      Odile holds out her hand for the letter, reads all four pages, and corrects a comma.
+      "Forty-one years, Aubrey. We might have had a boat by now. Will you marry me, or shall I wait
+      for it in writing?" The Colonel is understood to surrender.
       """,
   )
 
   :dog_eyes_sausages     => Words(
     "Admiral worshiping the sausages",
     """
-      Admiral sits down, dripping, beneath the platter of sausages, and gazes up like a pilgrim. They
-      are two feet beyond his reach. He would clearly follow one anywhere.
+      Admiral sits down, dripping, beneath the platter of sausages, and gazes up like a pilgrim.
+      They are two feet beyond his reach. He would clearly follow one anywhere.
       """,
   )
 
   :teddy_finds_brandy    => Words(
     "Teddy finding the plum brandy",
     """
-      Teddy has come down here to work out how to tell his best friend that there is no ring. He tries
-      it on a barrel. Then he notices the plum brandy, and wonders if it might come out better after a
-      small one.
+      Teddy has come down here to work out how to tell his best friend that there is no ring. He
+      tries it on a barrel. Then he notices the plum brandy, and wonders if it might come out better
+      after a small one.
       """,
   )
 
@@ -199,9 +199,9 @@ pub table scene_words(scene: Scene) -> Words {
   :colonel_comforts_pip  => Words(
     "the Colonel comforting Pip",
     """
-      A colander is sniffing under the desk. "My quest ran away," it says. The Colonel passes down his
-      handkerchief. "At least you charged," he tells it. "I've been drawn up in front of mine for
-      forty-one years."
+      A colander is sniffing under the desk. "My quest ran away," it says. The Colonel passes down
+      his handkerchief. "At least you charged," he tells it. "I've been drawn up in front of mine
+      for forty-one years."
       """,
   )
 
@@ -209,8 +209,8 @@ pub table scene_words(scene: Scene) -> Words {
     "Odile shutting the curtains",
     """
       Odile, who has had the sun in her eyes for four minutes, rises and shuts the curtains. Ines
-      draws breath to object. Odile looks at her. Ines lets the breath out again, and Odile goes back
-      to her chair and falls asleep.
+      draws breath to object. Odile looks at her. Ines lets the breath out again, and Odile goes
+      back to her chair and falls asleep.
       """,
   )
 
@@ -218,25 +218,25 @@ pub table scene_words(scene: Scene) -> Words {
     "the Colonel sabering roses for Odile",
     """
       The Colonel draws his saber and, with six beautiful strokes, cuts Odile a bunch of somebody
-      else's roses. He needs both hands to present them, so he sticks the saber in the flower bed, and
-      never thinks of it again.
+      else's roses. He needs both hands to present them, so he sticks the saber in the flower bed,
+      and never thinks of it again.
       """,
   )
 
   :teddy_rehearses       => Words(
     "Teddy rehearsing his speech",
     """
-      Teddy, one hand clamped over the ring in his pocket, delivers his speech to your dirty pans. It
-      is short and kind and rather good. You have to pretend there's an onion.
+      Teddy, one hand clamped over the ring in his pocket, delivers his speech to your dirty pans.
+      It is short and kind and rather good. You have to pretend there's an onion.
       """,
   )
 
   :colonel_reads_letter  => Words(
     "the Colonel burning his letter",
     """
-      The Colonel reads his letter over in what he believes is a murmur. "My dear Odile. I have loved
-      you since the regatta. I only do the thing with the saber because you once said it was dashing."
-      He nods, and feeds it to the grate. "Next wedding," he says.
+      The Colonel reads his letter over in what he believes is a murmur. "My dear Odile. I have
+      loved you since the regatta. I only do the thing with the saber because you once said it was
+      dashing." He nods, and feeds it to the grate. "Next wedding," he says.
       """,
   )
 
@@ -259,17 +259,17 @@ pub table scene_words(scene: Scene) -> Words {
   :rainbow_rises         => Words(
     "the rainbow in the fountain",
     """
-      The sun clears the cedar and strikes the fountain, and a rainbow stands up out of the spray, so
-      bright and so near that you could hang a coat on it. It is the best light that anyone will see
-      all year.
+      The sun clears the cedar and strikes the fountain, and a rainbow stands up out of the spray,
+      so bright and so near that you could hang a coat on it. It is the best light that anyone will
+      see all year.
       """,
   )
 
   :ines_gets_her_shot    => Words(
     "Ines getting her picture",
     """
-      Ines says something reverent in Portuguese, and lies down in the wet grass with her camera. She
-      has forgotten that the house has curtains.
+      Ines says something reverent in Portuguese, and lies down in the wet grass with her camera.
+      She has forgotten that the house has curtains.
       """,
   )
 
@@ -317,8 +317,8 @@ pub table scene_words(scene: Scene) -> Words {
   :magnum_bursts         => Words(
     "the forgotten magnum saluting by itself",
     """
-      Nobody comes for the magnum. It waits as long as it can, and then fires its cork over the cedar
-      and into the next parish, harming nothing at all.
+      Nobody comes for the magnum. It waits as long as it can, and then fires its cork over the
+      cedar and into the next parish, harming nothing at all.
       """,
   )
 
