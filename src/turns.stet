@@ -19,6 +19,9 @@ pub type Sight =
 // Whether this is a state of affairs that goes on from minute to minute, and not an event.
 pub fn Sight.is_lasting(self) -> Bool { self is :guest(_) | :prop(_) }
 
+// Whether this is told at length the first time.
+pub fn Sight.is_story(self) -> Bool { self is :scene(_) | :fall(_) | :tower_stands | :fate(_) }
+
 pub fn Sight.reveals(self, secret: Secret) -> Bool {
   self is :scene(scene) and scene.reveals == secret
 }
