@@ -1,0 +1,48 @@
+// The loops: the hour that's being lived, the steps taken in each, and what's remembered.
+import ./actions { Action, Refusal, attempt }
+import ./hour { Hour }
+import ./house { Room }
+import ./narrator { Narrator, Report }
+import ./turns { Turn, opening_sights, take_turn }
+
+// An action, and the room that it was begun in. A loop has one for each minute.
+pub data Step { room: Room, action: Action }
+
+pub type Game {
+  pub readonly hour: Hour = Hour {},
+  pub readonly steps: List<Step> = [],
+  pub readonly earlier_loops: List<List<Step>> = [],
+  pub readonly narrator: Narrator,
+}
+
+pub fn Game.new() -> Game { Game { narrator: Narrator() } }
+
+// Counts from 1.
+pub fn Game.loop_number(self) -> Int { @earlier_loops.size + 1 }
+
+// Begins the hour. A loop in which nothing was done isn't counted.
+pub fn Game.wake(edit self) -> Report {
+  if not @steps.is_empty() { @earlier_loops.push(replace(edit @steps, [])) }
+  @hour = Hour {}
+  @narrator.begin_loop()
+  @narrator.witness(:wait, Turn { hour: @hour, deed: none, sights: opening_sights() })
+}
+
+// Returns none if the action is possible.
+pub fn Game.refusal(self, action: Action) -> Refusal? {
+  if action.needed_secret() is some(secret) and not @narrator.memory.knows(secret) {
+    return :unknown_secret
+  }
+
+  _ = attempt(@hour, action) catch refusal { return refusal }
+  none
+}
+
+// Spends a minute on the action, or fails with a Refusal and spends nothing.
+pub fn Game.act(edit self, action: Action) -> Report {
+  if @refusal(action) is some(refusal) { fail refusal }
+  turn = take_turn(@hour, action)
+  @steps.push(Step { room: @hour.room, action })
+  @hour = turn.hour
+  @narrator.witness(action, turn)
+}
