@@ -1,0 +1,91 @@
+// Reads a typed line. The first word is the verb, and its nouns are picked out from the rest, so
+// "give the dog a sausage" means the same as "give sausage dog".
+import ./actions { Action }
+import ./hour { Guest }
+import ./house { Direction, Room }
+import ./minutes { Minute, parse_time }
+import ./nouns { direction_named, guest_named, item_named, room_named, secret_named }
+
+pub type Command = act(Action) | walk(Room) | head(Direction) | wait(Span) | reset | help | quit
+
+// How long to keep at something.
+pub type Span = until_news | minutes(Minute) | until(Minute)
+
+pub table Confusion | message: Str {
+  unknown_verb      | "That isn't something you know how to do. Type HELP for what is."
+  where             | "Go where? Name a room or a direction."
+  whom              | "Whom? Name Pip, Odile, the Colonel, Ines, Teddy or Admiral."
+  what              | "Name something that you could carry in an apron or lead by the collar."
+  which_secret      | "That's no secret that you know. Your NOTES list the ones that you do."
+  when              | "Give a time from 3:00 to 4:00, such as 3:20, or from 1 to 60 minutes."
+}
+
+// Fails with a Confusion.
+pub fn parse(line: Str) -> Command {
+  words = line.lower_ascii().words().map(word => Text(word.trim_chars(punctuation)))
+  verb = words.first() else fail Confusion.unknown_verb
+  rest = words[1..]
+  match verb {
+    "go" | "walk" | "run" | "enter" => destination(rest) else fail Confusion.where
+    "wait" | "z" | "watch" => :wait(span(rest))
+    "reset" | "sleep" | "wake" => :reset
+    "help" | "?" => :help
+    "quit" | "q" => :quit
+    _ if action(verb, rest) is some(chosen) => :act(chosen)
+    else => destination(words[..1]) else fail Confusion.unknown_verb
+  }
+}
+
+const punctuation = ascii_set(".,!\"'")
+
+// Returns none if the verb isn't one that takes a minute.
+fn action(verb: Str, words: [Text]) -> Action? {
+  match verb {
+    "take" | "get" | "pick" | "grab" | "catch" =>
+      :get(named(words, item_named) else fail Confusion.what)
+    "use" | "put" | "tie" => :use(named(words, item_named) else fail Confusion.what)
+    "mop" | "wipe" => :use(:towel)
+    "ice" | "chill" => :use(:ice)
+    "feed" => :give(:sausage, guest(words))
+    "give" | "show" | "return" => gift(words)
+    "talk" | "ask" | "speak" | "pet" => :talk(guest(words))
+    "tell" | "warn" =>
+      :tell(guest(words), named(words, secret_named) else fail Confusion.which_secret)
+    "knight" => :tell(guest(words), :knight)
+    "close" | "shut" | "draw" if words.any(word => word is "curtain" | "curtains") =>
+      :close_curtains
+    else => none
+  }
+}
+
+// Admiral can be given as well as given to, so he's the gift only if nothing else is.
+fn gift(words: [Text]) -> Action {
+  items = words.filter_map(word => item_named(word))
+  item = (items.first_where(each => each is not :dog) else items.first()) else fail Confusion.what
+  :give(item, guest(words.filter(word => item_named(word) != item)))
+}
+
+fn destination(words: [Text]) -> Command? {
+  if named(words, room_named) is some(room) { return :walk(room) }
+  :head(try named(words, direction_named))
+}
+
+fn guest(words: [Text]) -> Guest { named(words, guest_named) else fail Confusion.whom }
+
+fn named<T: Copy>(words: [Text], meaning: fn(Str) -> T?) -> T? {
+  for word in words {
+    if meaning(word) is some(found) { return found }
+  }
+
+  none
+}
+
+// Unlike a noun, a time has to be all that's there, since a misread one would waste the loop.
+fn span(words: [Text]) -> Span {
+  match words.filter(word => word is not "for" | "minute" | "minutes") {
+    [] => :until_news
+    [word] if word.parse_digits(10) is some(count) and 1 <= count <= 60 => :minutes(Int(count))
+    [time] | ["until" | "till" | "to", time] => :until(parse_time(time) else fail Confusion.when)
+    else => fail Confusion.when
+  }
+}

@@ -1,0 +1,24 @@
+test parse {
+  "Go to the Garden."                     => :walk(:garden)
+  "terrace"                               => :walk(:terrace)
+  "n"                                     => :head(:north)
+  "pick up a tea towel"                   => :act(:get(:towel))
+  "give the dog a sausage"                => :act(:give(:sausage, :admiral))
+  "give admiral to odile"                 => :act(:give(:dog, :odile))
+  "put ice on magnum"                     => :act(:use(:ice))
+  "talk to the best man"                  => :act(:talk(:teddy))
+  "tell odile about the colonel's letter" => :act(:tell(:odile, :letter))
+  "shut the curtains"                     => :act(:close_curtains)
+  "wait"                                  => :wait(:until_news)
+  "wait for 5 minutes"                    => :wait(:minutes(5))
+  "wait until 3:20"                       => :wait(:until(20))
+}
+
+test "a line that isn't understood says what's missing" {
+  expect parse(each("", "dance", "close door", "é")) fails :unknown_verb
+  expect parse("go home") fails :where
+  expect parse(each("talk", "give sausage", "give dog")) fails :whom
+  expect parse("take tower") fails :what
+  expect parse("tell pip a joke") fails :which_secret
+  expect parse(each("wait 0", "wait 61", "wait until", "wait until 20", "wait 4:01")) fails :when
+}
