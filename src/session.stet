@@ -1,0 +1,151 @@
+// A sitting at the game: a typed line goes in, and a page comes out.
+import ./actions { Action, Refusal }
+import ./commands { Command, Confusion, Span }
+import ./endings { fall, fates }
+import ./game { Game }
+import ./house { Room }
+import ./minutes { Minute, clock_time, four_o_clock }
+import ./narrator { Report }
+import ./page { Page }
+import ./prose { narrate }
+import ./story/frame
+import ./story/refusal_words { refusal_words }
+
+// A plain `wait` gives up after this many minutes, so that a quiet room doesn't swallow the loop.
+const patience = 10
+
+pub type Session { game: Game, page: Page = Page {}, pub readonly has_quit: Bool = false }
+
+// A command that makes no sense just now.
+data Objection { message: Text }
+
+pub fn Session.new() -> Session { Session { game: Game() } }
+
+pub fn Session.begin(edit self) -> Page {
+  for paragraph in [frame.title, frame.opening, frame.first_advice] {
+    @page.say(paragraph)
+    @page.blank()
+  }
+
+  narrate(edit @page, @game.wake())
+  @finish_page()
+}
+
+pub fn Session.respond(edit self, line: Str) -> Page {
+  if line.is_blank() { return Page {} }
+  @page.blank()
+  @obey(commands.parse(line)) catch problem {
+    match problem {
+      Confusion(confusion) => @page.say(confusion.message)
+      Refusal(refusal) => @page.say(refusal_words(refusal))
+      Objection(objection) => @page.say(objection.message)
+    }
+  }
+
+  @finish_page()
+}
+
+// The last line stands in for a prompt, since only whole lines are printed.
+fn Session.finish_page(edit self) -> Page {
+  if not @has_quit {
+    hour = @game.hour
+    @page.blank()
+    @page.say("-- {clock_time(hour.minute)} {hour.room.as_place()}, loop {@game.loop_number()} --")
+  }
+
+  replace(edit @page, Page {})
+}
+
+fn Session.obey(edit self, command: Command) {
+  was_over = @game.hour.is_over()
+  match command {
+    :act(action) => _ = @act(action)
+    :walk(room) => @walk(room)
+    :head(direction) => @walk(@game.hour.room.neighbor(direction)
+      else fail Objection { message: "There's no way {direction}." })
+    :wait(span) => @wait(span)
+    :reset => @reset()
+    :help => for entry in frame.Help.all { @page.hang(entry.usage.pad_end(20), entry.meaning) }
+    :quit => {
+      @page.say("You hang up your apron.")
+      @has_quit = true
+    }
+  }
+
+  if @game.hour.is_over() and not was_over { @end_loop() }
+}
+
+fn Session.act(edit self, action: Action) -> Report {
+  report = @game.act(action)
+  narrate(edit @page, report)
+  report
+}
+
+fn Session.walk(edit self, goal: Room) {
+  if @game.hour.room == goal {
+    fail Objection { message: "You're {goal.as_place()} already." }
+  }
+
+  while @game.hour.room != goal {
+    _ = @act(:go(@game.hour.room.toward(goal)))
+    if @game.hour.is_over() { return }
+  }
+}
+
+fn Session.wait(edit self, span: Span) {
+  end = @end_of(span, patience)
+  lines_before = @page.lines.size
+  while @game.hour.minute < end {
+    _ = @act(:wait)
+    if span is :until_news and @page.lines.size > lines_before { return }
+  }
+
+  if @page.lines.size == lines_before { @page.say("Time passes, and nothing else does.") }
+}
+
+// `longest` is how many minutes to allow for news.
+fn Session.end_of(self, span: Span, longest: Minute) -> Minute {
+  now = @game.hour.minute
+  if @game.hour.is_over() { fail Refusal.hour_is_over }
+  match span {
+    :until_news => min(now + longest, four_o_clock)
+    :minutes(count) => min(now + count, four_o_clock)
+    :until(end) if end > now => end
+    :until(_) => fail Objection {
+      message: "It's {clock_time(now)} already. The only way back is to RESET.",
+    }
+  }
+}
+
+fn Session.reset(edit self) {
+  if @game.hour.minute == 0 {
+    fail Objection { message: "It's as three o'clock as it gets." }
+  }
+
+  if not @game.hour.is_over() {
+    @page.say(frame.giving_up)
+    @page.blank()
+  }
+
+  @wake()
+}
+
+fn Session.end_loop(edit self) {
+  @page.blank()
+  if fall(@game.hour) is not none {
+    @wake()
+  } else if fates(@game.hour).all(fate => fate.is_happy) {
+    @page.say(frame.perfect_ending)
+    @page.blank()
+    @page.say(frame.the_end)
+  } else {
+    @page.say(frame.good_ending)
+  }
+}
+
+fn Session.wake(edit self) {
+  report = @game.wake()
+  @page.say(frame.waking(@game.loop_number()))
+  @page.blank()
+  narrate(edit @page, report)
+}

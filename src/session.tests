@@ -1,0 +1,55 @@
+// Plays commands that are separated by semicolons, and returns the last reply on one line.
+fn reply(script: Str) -> Text {
+  var session = Session()
+  var page = session.begin()
+  for line in script.split(';') { page = session.respond(line) }
+  page.lines.join(" ").words().list().join(" ")
+}
+
+test "the tower falls at four, and the caterer wakes at three" {
+  text = reply("wait until 4:00")
+  expect text.contains("4:00 The gong. You run for the ballroom. At the stroke of the gong")
+  expect text.ends_with("3:00 The kitchen. Pip is here. -- 3:00 in the kitchen, loop 2 --")
+}
+
+test "a second identical hour is all phrases" {
+  text = reply("wait 60; wait 60")
+  expect text.contains("3:02 Again, Pip trying on your colander. 3:05")
+  expect text.contains("Again, Admiral bolting with the table.")
+  expect not text.contains("*")
+}
+
+test "a new fall is told beside the last one" {
+  text = reply("terrace; wait 60; tell pip knight; wait 60")
+  expect text.contains("The cork crosses the ballroom")
+  expect text.contains("(Last time: Admiral bolting with the table.)")
+}
+
+test "what can't be done takes no time" {
+  line = each("dance", "talk teddy", "tell pip knight", "s", "kitchen", "wait 3:00", "reset")
+  expect reply(line).ends_with(". -- 3:00 in the kitchen, loop 1 --")
+}
+
+test "a plain wait stops at news, or after ten minutes" {
+  expect reply("wait").ends_with("-- 3:02 in the kitchen, loop 1 --")
+  expect reply("cellar; wait until 3:10; wait")
+    == "Time passes, and nothing else does. -- 3:20 in the cellar, loop 1 --"
+}
+
+test "a walk doesn't carry on into the next loop" {
+  expect reply("wait 59; terrace").ends_with("-- 3:00 in the kitchen, loop 2 --")
+}
+
+const learn_everything =
+  "garden; wait 3:06; terrace; wait 3:20; library; wait 3:42; garden; wait 4:00"
+
+const perfect_hour =
+  "tell pip knight; e; tell teddy ring; n; tell odile letter; w; tell ines rainbow; wait 4:00"
+
+test "saving the tower ends the looping" {
+  won = "{learn_everything}; {perfect_hour}"
+  expect reply(won).contains("THE END")
+  expect reply("{won}; {each("wait", "kitchen", "talk pip")}")
+    == "The hour is over. You can RESET or QUIT. -- 4:00 in the ballroom, loop 2 --"
+  expect reply("{won}; reset").ends_with("-- 3:00 in the kitchen, loop 3 --")
+}
