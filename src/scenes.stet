@@ -74,13 +74,14 @@ fn Scene.has_cause(self, hour: Hour) -> Bool {
       not hour.is_pip_knighted
     :ines_portrays_pip | :pip_challenges_odile => hour.is_pip_knighted
     :teddy_loses_ring => hour.ring is :in_hand
-    :dog_finds_ring => hour.ring is :lost
+    :dog_finds_ring => hour.dog is :loose and hour.ring is :lost
+    :dog_bathes => hour.dog is :loose and hour.ring is not :lost
     :teddy_finds_brandy => hour.is_teddy_ringless()
     :teddy_rehearses => hour.ring is :safe
     :teddy_sings => hour.is_teddy_drunk
     :colonel_funks_it | :colonel_reads_letter => hour.courtship is :unspoken
     :odile_sets_a_time | :odile_proposes => hour.courtship is :hinted
-    :dog_smashes_magnum | :dog_bathes | :dog_eyes_sausages | :dog_hides => hour.dog is :loose
+    :dog_smashes_magnum | :dog_eyes_sausages | :dog_hides => hour.dog is :loose
     :dog_naps => hour.dog is :tied
     :odile_shuts_curtains | :caramel_softens => hour.are_curtains_open
     :colonel_finds_shards | :colonel_eyes_tower => hour.magnum is :smashed

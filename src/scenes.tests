@@ -15,7 +15,7 @@ fn run_out(edit hour: Hour) -> List<Scene> {
 
 test "left alone, the dog finds the ring and fells the tower" {
   var hour = Hour {}
-  expect run_out(edit hour).has(:dog_finds_ring)
+  expect run_out(edit hour).filter(scene => scene.minute == 25) == [:dog_finds_ring]
   expect fall(hour) == :dog_bolts
 }
 
