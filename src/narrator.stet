@@ -37,6 +37,8 @@ pub data Report {
   learned: List<Secret>,
 }
 
+pub fn Report.has_new_story(self) -> Bool { @new.any(sight => sight.is_story()) }
+
 // How a spot differs from last time.
 pub data Changes { gained: List<Sight> = [], missing: List<Sight> = [] }
 

@@ -6,7 +6,11 @@ const width = 78
 pub data Page { lines: List<Text> = [] }
 
 pub fn Page.say(edit self, text: Str) { @hang("", text) }
-pub fn Page.blank(edit self) { @lines.push("") }
+
+// Ends a passage. Two in a row leave only one blank line.
+pub fn Page.blank(edit self) {
+  if @lines.last() != "" { @lines.push("") }
+}
 
 // Puts the margin before the first line, and indents the rest to match.
 pub fn Page.hang(edit self, margin: Str, text: Str) {

@@ -18,10 +18,14 @@ table Mark | symbol: Str {
 data Paragraph { mark: Mark, text: Text }
 
 pub fn narrate(edit page: Page, report: Report) {
+  is_set_apart = report.has_new_story()
+  if is_set_apart { page.blank() }
   for index, paragraph in paragraphs(report) {
     time = if index == 0 { clock_time(report.spot.minute) } else { "" }
     page.hang("{time.pad_end(4)} {paragraph.mark.symbol} ", paragraph.text)
   }
+
+  if is_set_apart { page.blank() }
 }
 
 fn paragraphs(report: Report) -> List<Paragraph> {
@@ -63,14 +67,15 @@ fn heading(report: Report) -> Text {
 fn change_paragraphs(report: Report) -> List<Paragraph> {
   if report.changes.is_empty() { return [] }
   gained = report.changes.gained
-  missing = report.changes.missing.map(sight => sight_words(sight).phrase)
+  missing = report.changes.missing
   if gained.is_empty() {
-    return [Paragraph { mark: :changed, text: "No sign this time of {listed(missing, "or")}." }]
+    absent = listed(missing.map(sight => sight_words(sight).phrase), "or")
+    return [Paragraph { mark: :changed, text: "No sign this time of {absent}." }]
   }
 
   var told = describe(report, gained, :changed, "")
   if not missing.is_empty() {
-    told.push(last_time(listed(missing)))
+    told.push(last_time(missing.map(sight => recollection(sight)).join("; ")))
   } else if gained.any(sight => sight.is_story()) {
     told.push(last_time("nothing of the kind"))
   } else {
@@ -78,6 +83,10 @@ fn change_paragraphs(report: Report) -> List<Paragraph> {
   }
 
   told
+}
+
+fn recollection(sight: Sight) -> Text {
+  if sight is :guest(guest) { "{guest.title} was here" } else { sight_words(sight).phrase }
 }
 
 // Each new story gets a paragraph, and everything else shares one with its neighbors.

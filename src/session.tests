@@ -8,7 +8,7 @@ fn reply(script: Str) -> Text {
 
 test "the tower falls at four, and the caterer wakes at three" {
   text = reply("wait until 4:00")
-  expect text.contains("4:00 The gong. You run for the ballroom. At the stroke of the gong")
+  expect text.contains("4:00 The gong. You run for the ballroom. Something wakes")
   expect text.ends_with("3:00 The kitchen. Pip is here. -- 3:00 in the kitchen, loop 2 --")
 }
 

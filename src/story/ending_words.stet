@@ -5,10 +5,9 @@ pub table fall_words(fall: Fall) -> Words {
   :dog_bolts => Words(
     "Admiral bolting with the table",
     """
-      At the stroke of the gong, something wakes beneath the tablecloth. Admiral leaves at a speed
-      that nobody knew he had in him, and the table leg, to which he has wound himself, leaves too.
-      The tower stays up a moment longer, out of habit. Then four hundred cream puffs come down like
-      applause.
+      Something wakes beneath the tablecloth. Admiral leaves at a speed that nobody knew he had in
+      him, and the table leg, to which he has wound himself, leaves too. The tower stays up a moment
+      longer, out of habit. Then four hundred cream puffs come down like applause.
       """,
   )
 

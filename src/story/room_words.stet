@@ -40,7 +40,7 @@ pub table prop_words(prop: Prop) -> Words {
   :empty_magnum  => Words("the empty magnum", "The magnum stands empty.")
   :sunlight      => Words("the sun on the tower", "The sun is on the tower.")
   :sagging_tower => Words("the tower leaning", "The tower is leaning.")
-  :tail          => Words("the tail under the table", "A tail sticks out from under the table.")
+  :tail          => Words("a tail sticking out", "A tail sticks out from under the table.")
   :puddle        => Words("the puddle", "The floor is wet.")
   :drunk_teddy   => Words("Teddy swaying", "Teddy is swaying.")
 }

@@ -6,7 +6,7 @@ import ./words { Words, capitalized }
 
 pub fn sight_words(sight: Sight) -> Words {
   match sight {
-    :guest(guest) => Words("{guest.title} here", "{capitalized(guest.title)} is here.")
+    :guest(guest) => Words(guest.title, "{capitalized(guest.title)} is here.")
     :leaving(guest, room) => Words(
       "{guest.title} leaving for the {room.name}",
       "{capitalized(guest.title)} leaves for the {room.name}.",
