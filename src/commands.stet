@@ -6,7 +6,15 @@ import ./house { Direction, Room }
 import ./minutes { Minute, parse_time }
 import ./nouns { direction_named, guest_named, item_named, room_named, secret_named }
 
-pub type Command = act(Action) | walk(Room) | head(Direction) | wait(Span) | reset | help | quit
+pub type Command =
+  | act(Action)
+  | walk(Room)
+  | head(Direction)
+  | wait(Span)
+  | repeat(loop_number: Int?, end: Minute?)
+  | reset
+  | help
+  | quit
 
 // How long to keep at something.
 pub type Span = until_news | minutes(Minute) | until(Minute)
@@ -18,6 +26,7 @@ pub table Confusion | message: Str {
   what              | "Name something that you could carry in an apron or lead by the collar."
   which_secret      | "That's no secret that you know. Your NOTES list the ones that you do."
   when              | "Give a time from 3:00 to 4:00, such as 3:20, or from 1 to 60 minutes."
+  which_hour        | "Try REPEAT, REPEAT UNTIL 3:20, or REPEAT LOOP 2 UNTIL 3:20."
 }
 
 // Fails with a Confusion.
@@ -28,6 +37,7 @@ pub fn parse(line: Str) -> Command {
   match verb {
     "go" | "walk" | "run" | "enter" => destination(rest) else fail Confusion.where
     "wait" | "z" | "watch" => :wait(span(rest))
+    "repeat" | "replay" | "r" => repeat(rest)
     "reset" | "sleep" | "wake" => :reset
     "help" | "?" => :help
     "quit" | "q" => :quit
@@ -87,5 +97,17 @@ fn span(words: [Text]) -> Span {
     [word] if word.parse_digits(10) is some(count) and 1 <= count <= 60 => :minutes(Int(count))
     [time] | ["until" | "till" | "to", time] => :until(parse_time(time) else fail Confusion.when)
     else => fail Confusion.when
+  }
+}
+
+fn repeat(words: [Text]) -> Command {
+  var rest = words.filter(word => word is not "the" | "last" | "loop" | "hour" | "up")
+  loop_number = if rest.first() is some(word) { word.to_int() } else { none }
+  if loop_number is not none { rest.remove(0) }
+  match rest {
+    [] => :repeat(loop_number, none)
+    [time] | ["until" | "till" | "to", time] if parse_time(time) is some(end) =>
+      :repeat(loop_number, end)
+    else => fail Confusion.which_hour
   }
 }

@@ -12,6 +12,10 @@ test parse {
   "wait"                                  => :wait(:until_news)
   "wait for 5 minutes"                    => :wait(:minutes(5))
   "wait until 3:20"                       => :wait(:until(20))
+  "repeat"                                => :repeat(none, none)
+  "repeat 2"                              => :repeat(2, none)
+  "repeat the last hour up to 3:20"       => :repeat(none, 20)
+  "replay loop 2 until four"              => :repeat(2, 60)
 }
 
 test "a line that isn't understood says what's missing" {
@@ -21,4 +25,5 @@ test "a line that isn't understood says what's missing" {
   expect parse("take tower") fails :what
   expect parse("tell pip a joke") fails :which_secret
   expect parse(each("wait 0", "wait 61", "wait until", "wait until 20", "wait 4:01")) fails :when
+  expect parse(each("repeat until 20", "repeat 1 2", "repeat until 5:00")) fails :which_hour
 }

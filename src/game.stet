@@ -2,6 +2,7 @@
 import ./actions { Action, Refusal, attempt }
 import ./hour { Hour }
 import ./house { Room }
+import ./minutes { Minute }
 import ./narrator { Narrator, Report }
 import ./turns { Turn, opening_sights, take_turn }
 
@@ -45,4 +46,29 @@ pub fn Game.act(edit self, action: Action) -> Report {
   @steps.push(Step { room: @hour.room, action })
   @hour = turn.hour
   @narrator.witness(action, turn)
+}
+
+// Why a step from an earlier loop can't be taken now.
+pub type Obstacle = wrong_room | refused(Refusal)
+
+// Even a wait belongs to its room. Taken anywhere else, it wouldn't repeat the earlier hour.
+pub fn Game.obstacle(self, step: Step) -> Obstacle? {
+  if step.room != @hour.room { return :wrong_room }
+  :refused(try @refusal(step.action))
+}
+
+pub data Replay { reports: List<Report>, obstacle: Obstacle? }
+
+// Takes an earlier loop's steps, from the present minute until `end`.
+pub fn Game.replay(edit self, script: [Step], end: Minute) -> Replay {
+  require @hour.minute <= end <= script.size
+
+  var reports = List<Report>()
+  while @hour.minute < end {
+    step = script[@hour.minute]
+    if @obstacle(step) is some(obstacle) { return Replay { reports, obstacle } }
+    reports.push(@act(step.action))
+  }
+
+  Replay { reports, obstacle: none }
 }

@@ -10,6 +10,7 @@ import ./page { Page }
 import ./prose { narrate }
 import ./story/frame
 import ./story/refusal_words { refusal_words }
+import ./story/step_words { obstacle_words }
 
 // A plain `wait` gives up after this many minutes, so that a quiet room doesn't swallow the loop.
 const patience = 10
@@ -64,6 +65,7 @@ fn Session.obey(edit self, command: Command) {
     :head(direction) => @walk(@game.hour.room.neighbor(direction)
       else fail Objection { message: "There's no way {direction}." })
     :wait(span) => @wait(span)
+    :repeat(loop_number, end) => @repeat(loop_number else @game.earlier_loops.size, end)
     :reset => @reset()
     :help => for entry in frame.Help.all { @page.hang(entry.usage.pad_end(20), entry.meaning) }
     :quit => {
@@ -114,6 +116,29 @@ fn Session.end_of(self, span: Span, longest: Minute) -> Minute {
     :until(_) => fail Objection {
       message: "It's {clock_time(now)} already. The only way back is to RESET.",
     }
+  }
+}
+
+fn Session.repeat(edit self, loop_number: Int, chosen_end: Minute?) {
+  if not 1 <= loop_number <= @game.earlier_loops.size {
+    fail Objection { message: "You can only repeat an hour that you've lived and left behind." }
+  }
+
+  script = @game.earlier_loops[loop_number - 1]
+  end = @end_of(:until(chosen_end else four_o_clock), 0)
+  given_up = "You gave up on loop {loop_number} at {clock_time(script.size)}."
+  if script.size <= @game.hour.minute { fail Objection { message: given_up } }
+
+  replay = @game.replay(script, min(end, script.size))
+  if not replay.reports.is_empty() { @page.say("You retrace loop {loop_number}.") }
+  for report in replay.reports { narrate(edit @page, report) }
+  @page.blank()
+  now = @game.hour.minute
+  if replay.obstacle is some(obstacle) {
+    reason = obstacle_words(obstacle, script[now])
+    @page.say("The replay stops. At {clock_time(now)} in loop {loop_number} {reason}")
+  } else if now < end {
+    @page.say("That's all there is. {given_up}")
   }
 }
 

@@ -53,3 +53,30 @@ test "saving the tower ends the looping" {
     == "The hour is over. You can RESET or QUIT. -- 4:00 in the ballroom, loop 2 --"
   expect reply("{won}; reset").ends_with("-- 3:00 in the kitchen, loop 3 --")
 }
+
+test "a replay runs to the chosen moment" {
+  text = reply("terrace; wait 60; wait 60; repeat 1 until 3:04")
+  expect text
+    == "You retrace loop 1. 3:01 The garden. Teddy is here. "
+      + "3:02 The terrace. Odile and Admiral are here. 3:04 Again, Odile tying up Admiral. "
+      + "-- 3:04 on the terrace, loop 3 --"
+}
+
+test "a replay says why it stopped" {
+  expect reply("take sausage; terrace; feed dog; wait 60; wait 1; repeat").ends_with(
+    "The replay stops. At 3:03 in loop 1 you gave a sausage to Admiral. "
+      + "You don't have a sausage. -- 3:03 on the terrace, loop 2 --"
+  )
+
+  expect reply("wait 60; cellar; repeat")
+    == "The replay stops. At 3:01 in loop 1 you were in the kitchen, and now you aren't. "
+      + "-- 3:01 in the cellar, loop 2 --"
+  expect reply("wait 3; reset; repeat until 3:30")
+    .ends_with("You gave up on loop 1 at 3:03. -- 3:03 in the kitchen, loop 2 --")
+}
+
+test "only what has been lived can be repeated" {
+  line = each("repeat 0", "repeat 2", "repeat -9223372036854775808", "repeat", "repeat 3:01")
+  expect reply("wait 3; reset; wait 5; {line}").ends_with(". -- 3:05 in the kitchen, loop 2 --")
+  expect reply("repeat").starts_with("You can only repeat")
+}
