@@ -11,6 +11,7 @@ pub type Command =
   | walk(Room)
   | head(Direction)
   | wait(Span)
+  | follow(Guest, Span)
   | repeat(loop_number: Int?, end: Minute?)
   | reset
   | help
@@ -36,7 +37,8 @@ pub fn parse(line: Str) -> Command {
   rest = words[1..]
   match verb {
     "go" | "walk" | "run" | "enter" => destination(rest) else fail Confusion.where
-    "wait" | "z" | "watch" => :wait(span(rest))
+    "wait" | "z" => :wait(span(rest))
+    "follow" | "f" => :follow(guest(rest), span(rest.filter(word => not names_guest(word))))
     "repeat" | "replay" | "r" => repeat(rest)
     "reset" | "sleep" | "wake" => :reset
     "help" | "?" => :help
@@ -81,6 +83,10 @@ fn destination(words: [Text]) -> Command? {
 }
 
 fn guest(words: [Text]) -> Guest { named(words, guest_named) else fail Confusion.whom }
+
+fn names_guest(word: Str) -> Bool {
+  word is "the" | "best" | "flower" or guest_named(word) is not none
+}
 
 fn named<T: Copy>(words: [Text], meaning: fn(Str) -> T?) -> T? {
   for word in words {

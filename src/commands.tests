@@ -12,6 +12,8 @@ test parse {
   "wait"                                  => :wait(:until_news)
   "wait for 5 minutes"                    => :wait(:minutes(5))
   "wait until 3:20"                       => :wait(:until(20))
+  "follow pip"                            => :follow(:pip, :until_news)
+  "follow the best man till 3:40"         => :follow(:teddy, :until(40))
   "repeat"                                => :repeat(none, none)
   "repeat 2"                              => :repeat(2, none)
   "repeat the last hour up to 3:20"       => :repeat(none, 20)

@@ -3,6 +3,7 @@ import ./actions { Action, Refusal }
 import ./commands { Command, Confusion, Span }
 import ./endings { fall, fates }
 import ./game { Game }
+import ./hour { Guest }
 import ./house { Room }
 import ./minutes { Minute, clock_time, four_o_clock }
 import ./narrator { Report }
@@ -11,6 +12,7 @@ import ./prose { narrate }
 import ./story/frame
 import ./story/refusal_words { refusal_words }
 import ./story/step_words { obstacle_words }
+import ./turns { step_after }
 
 // A plain `wait` gives up after this many minutes, so that a quiet room doesn't swallow the loop.
 const patience = 10
@@ -65,6 +67,7 @@ fn Session.obey(edit self, command: Command) {
     :head(direction) => @walk(@game.hour.room.neighbor(direction)
       else fail Objection { message: "There's no way {direction}." })
     :wait(span) => @wait(span)
+    :follow(guest, span) => @follow(guest, span)
     :repeat(loop_number, end) => @repeat(loop_number else @game.earlier_loops.size, end)
     :reset => @reset()
     :help => for entry in frame.Help.all { @page.hang(entry.usage.pad_end(20), entry.meaning) }
@@ -103,6 +106,19 @@ fn Session.wait(edit self, span: Span) {
   }
 
   if @page.lines.size == lines_before { @page.say("Time passes, and nothing else does.") }
+}
+
+fn Session.follow(edit self, guest: Guest, span: Span) {
+  end = @end_of(span, four_o_clock)
+  has_just_left =
+    @game.narrator.stay.sights.any(sight => sight is :leaving(who, _) and who == guest)
+  if not (@game.hour.is_here(guest) or has_just_left) { fail Refusal.guest_absent(guest) }
+
+  @page.say("You keep close to {guest.title}.")
+  while @game.hour.minute < end {
+    report = @act(step_after(@game.hour, guest))
+    if span is :until_news and report.has_new_story() { return }
+  }
 }
 
 // `longest` is how many minutes to allow for news.

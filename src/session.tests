@@ -80,3 +80,14 @@ test "only what has been lived can be repeated" {
   expect reply("wait 3; reset; wait 5; {line}").ends_with(". -- 3:05 in the kitchen, loop 2 --")
   expect reply("repeat").starts_with("You can only repeat")
 }
+
+test "following a guest stops at each new event, and passes over familiar ones" {
+  expect reply("follow pip; follow pip").ends_with("-- 3:08 in the ballroom, loop 1 --")
+  expect reply("follow pip until 3:15; reset; follow pip")
+    .ends_with("[A secret: Pip is a KNIGHT in need of a quest.] -- 3:20 on the terrace, loop 2 --")
+}
+
+test "a guest can be followed only from where they are, or have just left" {
+  expect reply("wait 5; follow pip").ends_with("-- 3:08 in the ballroom, loop 1 --")
+  expect reply("wait 6; follow pip") == "Pip isn't here. -- 3:06 in the kitchen, loop 1 --"
+}

@@ -77,6 +77,12 @@ pub fn take_turn(before: Hour, action: Action) -> Turn {
   Turn { hour, deed, sights }
 }
 
+// The action that keeps the caterer with a guest, or closes in on one.
+pub fn step_after(hour: Hour, guest: Guest) -> Action {
+  goal = take_turn(hour, :wait).hour.place_of(guest)
+  if goal == hour.room { :wait } else { :go(hour.room.toward(goal)) }
+}
+
 // What the caterer sees on waking.
 pub fn opening_sights() -> List<Sight> { view(Hour {}, Hour {}, []) }
 
