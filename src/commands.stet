@@ -14,6 +14,10 @@ pub type Command =
   | follow(Guest, Span)
   | repeat(loop_number: Int?, end: Minute?)
   | reset
+  | look
+  | examine(List<Text>)
+  | inventory
+  | map
   | help
   | quit
 
@@ -41,6 +45,13 @@ pub fn parse(line: Str) -> Command {
     "follow" | "f" => :follow(guest(rest), span(rest.filter(word => not names_guest(word))))
     "repeat" | "replay" | "r" => repeat(rest)
     "reset" | "sleep" | "wake" => :reset
+    "look" | "l" | "examine" | "x" | "search" => if rest.all(word => word == "around") {
+      :look
+    } else {
+      :examine(rest)
+    }
+    "inventory" | "i" => :inventory
+    "map" => :map
     "help" | "?" => :help
     "quit" | "q" => :quit
     _ if action(verb, rest) is some(chosen) => :act(chosen)

@@ -5,6 +5,7 @@ import ./endings { fall, fates }
 import ./game { Game }
 import ./hour { Guest }
 import ./house { Room }
+import ./looking
 import ./minutes { Minute, clock_time, four_o_clock }
 import ./narrator { Report }
 import ./page { Page }
@@ -70,6 +71,10 @@ fn Session.obey(edit self, command: Command) {
     :follow(guest, span) => @follow(guest, span)
     :repeat(loop_number, end) => @repeat(loop_number else @game.earlier_loops.size, end)
     :reset => @reset()
+    :look => looking.look_around(edit @page, @game)
+    :examine(words) => looking.examine(edit @page, words)
+    :inventory => looking.list_carried(edit @page, @game.hour)
+    :map => looking.draw_map(edit @page)
     :help => for entry in frame.Help.all { @page.hang(entry.usage.pad_end(20), entry.meaning) }
     :quit => {
       @page.say("You hang up your apron.")

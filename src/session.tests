@@ -91,3 +91,17 @@ test "a guest can be followed only from where they are, or have just left" {
   expect reply("wait 5; follow pip").ends_with("-- 3:08 in the ballroom, loop 1 --")
   expect reply("wait 6; follow pip") == "Pip isn't here. -- 3:06 in the kitchen, loop 1 --"
 }
+
+test "looking shows the present, and takes no time" {
+  expect reply("terrace; wait; look").ends_with(
+    "Odile is here. Admiral is here. Admiral is tied to the railing. "
+      + "You can go south to the garden or west to the ballroom. -- 3:04 on the terrace, loop 1 --"
+  )
+
+  expect reply("look at pip").starts_with("The flower girl")
+  expect reply("x tower").starts_with("Your masterpiece")
+  expect reply("x navel").starts_with("It has no bearing")
+  expect reply("take towel; take sausage; i").starts_with("You have a sausage and a tea towel.")
+  expect reply("take towel; reset; i").starts_with("You have only your apron.")
+  expect reply("map").starts_with("library --- ballroom")
+}

@@ -47,5 +47,6 @@ pub table Help | usage: Str          | meaning: Str {
   repeat       | "repeat until 3:20" | "Do what you did last loop, from this minute until then."
   repeat_loop  | "repeat 2"          | "The same for loop 2. Add a time to stop early."
   reset        | "reset"             | "Give up on this hour, and wake at three."
+  look         | "look"              | "Or LOOK AT ODILE, INVENTORY or MAP. These take no time."
   quit         | "quit"              | "Leave the game. Nothing is saved."
 }
