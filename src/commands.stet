@@ -18,6 +18,9 @@ pub type Command =
   | examine(List<Text>)
   | inventory
   | map
+  | notes
+  | timeline
+  | recall(loop_number: Int?)
   | help
   | quit
 
@@ -52,6 +55,9 @@ pub fn parse(line: Str) -> Command {
     }
     "inventory" | "i" => :inventory
     "map" => :map
+    "notes" | "secrets" => :notes
+    "timeline" => :timeline
+    "recall" => :recall(named(rest, word => word.to_int()))
     "help" | "?" => :help
     "quit" | "q" => :quit
     _ if action(verb, rest) is some(chosen) => :act(chosen)

@@ -8,6 +8,7 @@ import ./house { Room }
 import ./looking
 import ./minutes { Minute, clock_time, four_o_clock }
 import ./narrator { Report }
+import ./notebook
 import ./page { Page }
 import ./prose { narrate }
 import ./story/frame
@@ -69,12 +70,18 @@ fn Session.obey(edit self, command: Command) {
       else fail Objection { message: "There's no way {direction}." })
     :wait(span) => @wait(span)
     :follow(guest, span) => @follow(guest, span)
-    :repeat(loop_number, end) => @repeat(loop_number else @game.earlier_loops.size, end)
+    :repeat(chosen, end) => @repeat(@earlier_loop(chosen), end)
     :reset => @reset()
     :look => looking.look_around(edit @page, @game)
     :examine(words) => looking.examine(edit @page, words)
     :inventory => looking.list_carried(edit @page, @game.hour)
     :map => looking.draw_map(edit @page)
+    :notes => notebook.show_notes(edit @page, @game.narrator.memory)
+    :timeline => notebook.show_timeline(edit @page, @game.narrator.memory)
+    :recall(chosen) => {
+      loop_number = @earlier_loop(chosen)
+      notebook.show_steps(edit @page, loop_number, @game.earlier_loops[loop_number - 1])
+    }
     :help => for entry in frame.Help.all { @page.hang(entry.usage.pad_end(20), entry.meaning) }
     :quit => {
       @page.say("You hang up your apron.")
@@ -140,11 +147,17 @@ fn Session.end_of(self, span: Span, longest: Minute) -> Minute {
   }
 }
 
-fn Session.repeat(edit self, loop_number: Int, chosen_end: Minute?) {
+// The number of the loop that the player means, which is the last one unless they chose.
+fn Session.earlier_loop(self, chosen: Int?) -> Int {
+  loop_number = chosen else @game.earlier_loops.size
   if not 1 <= loop_number <= @game.earlier_loops.size {
-    fail Objection { message: "You can only repeat an hour that you've lived and left behind." }
+    fail Objection { message: "That isn't an hour that you've lived and left behind." }
   }
 
+  loop_number
+}
+
+fn Session.repeat(edit self, loop_number: Int, chosen_end: Minute?) {
   script = @game.earlier_loops[loop_number - 1]
   end = @end_of(:until(chosen_end else four_o_clock), 0)
   given_up = "You gave up on loop {loop_number} at {clock_time(script.size)}."

@@ -78,7 +78,7 @@ test "a replay says why it stopped" {
 test "only what has been lived can be repeated" {
   line = each("repeat 0", "repeat 2", "repeat -9223372036854775808", "repeat", "repeat 3:01")
   expect reply("wait 3; reset; wait 5; {line}").ends_with(". -- 3:05 in the kitchen, loop 2 --")
-  expect reply("repeat").starts_with("You can only repeat")
+  expect reply("repeat").starts_with("That isn't an hour")
 }
 
 test "following a guest stops at each new event, and passes over familiar ones" {
@@ -104,4 +104,18 @@ test "looking shows the present, and takes no time" {
   expect reply("take towel; take sausage; i").starts_with("You have a sausage and a tea towel.")
   expect reply("take towel; reset; i").starts_with("You have only your apron.")
   expect reply("map").starts_with("library --- ballroom")
+}
+
+test "the notebook holds what has been seen, and no more" {
+  loop_one = "garden; wait 3:06; kitchen; wait 60"
+  expect reply("{loop_one}; notes").starts_with(
+    "Secrets you know: 1 of 4. Teddy drops the RING in the fountain at 3:06. "
+      + "Ways you've seen the tower fall: 1 of 7. Admiral bolting with the table. --"
+  )
+
+  expect reply("garden; wait; timeline").contains("1 of 41. 3:06 garden Teddy losing the ring --")
+  expect reply("{loop_one}; recall").starts_with(
+    "In loop 1 you: 3:00 went to the garden 3:01 waited in the garden "
+      + "3:06 went to the kitchen 3:07 waited in the kitchen It ended at 4:00."
+  )
 }

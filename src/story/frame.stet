@@ -48,5 +48,7 @@ pub table Help | usage: Str          | meaning: Str {
   repeat_loop  | "repeat 2"          | "The same for loop 2. Add a time to stop early."
   reset        | "reset"             | "Give up on this hour, and wake at three."
   look         | "look"              | "Or LOOK AT ODILE, INVENTORY or MAP. These take no time."
+  notes        | "notes"             | "The secrets that you know. TIMELINE lists what you've seen."
+  recall       | "recall"            | "What you did last loop. Or RECALL 2."
   quit         | "quit"              | "Leave the game. Nothing is saved."
 }
