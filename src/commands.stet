@@ -21,6 +21,7 @@ pub type Command =
   | notes
   | timeline
   | recall(loop_number: Int?)
+  | hint
   | help
   | quit
 
@@ -58,6 +59,7 @@ pub fn parse(line: Str) -> Command {
     "notes" | "secrets" => :notes
     "timeline" => :timeline
     "recall" => :recall(named(rest, word => word.to_int()))
+    "hint" | "think" => :hint
     "help" | "?" => :help
     "quit" | "q" => :quit
     _ if action(verb, rest) is some(chosen) => :act(chosen)

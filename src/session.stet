@@ -3,6 +3,7 @@ import ./actions { Action, Refusal }
 import ./commands { Command, Confusion, Span }
 import ./endings { fall, fates }
 import ./game { Game }
+import ./hints { hint }
 import ./hour { Guest }
 import ./house { Room }
 import ./looking
@@ -82,6 +83,7 @@ fn Session.obey(edit self, command: Command) {
       loop_number = @earlier_loop(chosen)
       notebook.show_steps(edit @page, loop_number, @game.earlier_loops[loop_number - 1])
     }
+    :hint => @page.say(hint(@game.narrator.memory))
     :help => for entry in frame.Help.all { @page.hang(entry.usage.pad_end(20), entry.meaning) }
     :quit => {
       @page.say("You hang up your apron.")

@@ -119,3 +119,28 @@ test "the notebook holds what has been seen, and no more" {
       + "3:06 went to the kitchen 3:07 waited in the kitchen It ended at 4:00."
   )
 }
+
+test "the hints lead from the first loop to the best ending" {
+  fixes = "tell pip knight; e; tell teddy ring"
+  ice = "kitchen; take towel; cellar; take ice; ballroom; terrace; wait 3:14; use ice"
+  var script = "look"
+  for (advice, next_loop) in [
+    ("WAIT UNTIL 4:00", "look"),
+    ("FOLLOW PIP UNTIL 3:20", "follow pip until 3:20"),
+    ("TELL PIP KNIGHT", "tell pip knight"),
+    ("ice in the cellar", "tell pip knight; {ice}"),
+    ("garden at 3:06", "tell pip knight; e; wait 3:06; {ice}"),
+    ("TELL TEDDY RING", "{fixes}; {ice}"),
+    ("ballroom at 3:54", "repeat until 3:53; ballroom; use towel"),
+    ("library at 3:42", "reset; repeat 3:40; library; wait 3:53; ballroom; use towel"),
+    ("TELL ODILE LETTER", "reset; {fixes}; n; tell odile letter"),
+    ("garden at 3:47", "repeat until 3:46; garden"),
+    ("TELL INES RAINBOW", "repeat until 3:34; ballroom; tell ines rainbow"),
+  ] {
+    expect reply("{script}; hint").contains(advice)
+    script.add("; {next_loop}; wait 4:00")
+  }
+
+  expect reply(script).contains("THE END")
+  expect reply("{script}; hint").starts_with("There's nothing left to mend.")
+}

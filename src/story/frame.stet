@@ -50,5 +50,6 @@ pub table Help | usage: Str          | meaning: Str {
   look         | "look"              | "Or LOOK AT ODILE, INVENTORY or MAP. These take no time."
   notes        | "notes"             | "The secrets that you know. TIMELINE lists what you've seen."
   recall       | "recall"            | "What you did last loop. Or RECALL 2."
+  hint         | "hint"              | "If you're stuck."
   quit         | "quit"              | "Leave the game. Nothing is saved."
 }
