@@ -1,6 +1,6 @@
 // The loops: the hour that's being lived, the steps taken in each, and what's remembered.
 import ./actions { Action, Refusal, attempt }
-import ./hour { Hour }
+import ./hour { Hour, Secret }
 import ./house { Room }
 import ./minutes { Minute }
 import ./narrator { Narrator, Report }
@@ -15,6 +15,20 @@ pub type Game {
   pub readonly earlier_loops: List<List<Step>> = [],
   pub readonly narrator: Narrator,
 }
+  claim @steps.size == @hour.minute
+
+  // The hour depends on this loop's actions and on nothing else.
+  claim hour_after(@steps) == @hour
+
+spec fn hour_after(steps: [Step]) -> Hour? {
+  last = steps.last() else return Hour {}
+  next_hour(try hour_after(steps[..steps.size - 1]), last.action)
+}
+
+fn next_hour(hour: Hour, action: Action) -> Hour? {
+  turn = take_turn(hour, action) catch _ { return none }
+  turn.hour
+}
 
 pub fn Game.new() -> Game { Game { narrator: Narrator() } }
 
@@ -23,6 +37,18 @@ pub fn Game.loop_number(self) -> Int { @earlier_loops.size + 1 }
 
 // Begins the hour. A loop in which nothing was done isn't counted.
 pub fn Game.wake(edit self) -> Report {
+  claim @hour == Hour {}
+  claim every sight in old @narrator.memory.seen { @narrator.memory.seen.has(sight) }
+  claim every secret: Secret {
+    if (old @narrator.memory).knows(secret) { @narrator.memory.knows(secret) }
+  }
+
+  claim if (old @steps).is_empty() {
+    @earlier_loops == old @earlier_loops
+  } else {
+    @earlier_loops == old @earlier_loops + [old @steps]
+  }
+
   if not @steps.is_empty() { @earlier_loops.push(replace(edit @steps, [])) }
   @hour = Hour {}
   @narrator.begin_loop()
@@ -41,6 +67,14 @@ pub fn Game.refusal(self, action: Action) -> Refusal? {
 
 // Spends a minute on the action, or fails with a Refusal and spends nothing.
 pub fn Game.act(edit self, action: Action) -> Report {
+  claim fails == ((old self).refusal(action) is not none)
+  claim if fails { identical(self, old self) }
+  claim if succeeds {
+    @steps == old @steps + [Step { room: old @hour.room, action }]
+  }
+
+  claim @earlier_loops == old @earlier_loops
+
   if @refusal(action) is some(refusal) { fail refusal }
   turn = take_turn(@hour, action)
   @steps.push(Step { room: @hour.room, action })
@@ -62,6 +96,21 @@ pub data Replay { reports: List<Report>, obstacle: Obstacle? }
 // Takes an earlier loop's steps, from the present minute until `end`.
 pub fn Game.replay(edit self, script: [Step], end: Minute) -> Replay {
   require @hour.minute <= end <= script.size
+
+  // It takes the script's steps and no others, and never tries an impossible one.
+  claim succeeds
+  claim old @hour.minute <= @hour.minute <= end
+  claim @steps == old @steps + script[old @hour.minute..@hour.minute]
+
+  // It only stops early at a step that's impossible.
+  claim if succeeds {
+    if @hour.minute == end {
+      result.obstacle is none
+    } else {
+      step = script[@hour.minute]
+      result.obstacle is not none and (step.room != @hour.room or @refusal(step.action) is not none)
+    }
+  }
 
   var reports = List<Report>()
   while @hour.minute < end {

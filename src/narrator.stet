@@ -54,7 +54,58 @@ pub fn Narrator.new() -> Narrator { Narrator {} }
 
 pub fn Narrator.begin_loop(edit self) { @stay = Stay {} }
 
+spec fn last_view(memory: Memory, turn: Turn) -> List<Sight>? {
+  memory.views.get(Spot { minute: turn.hour.minute, room: turn.hour.room })
+}
+
 pub fn Narrator.witness(edit self, action: Action, turn: Turn) -> Report {
+  // Every difference from last time is reported, unless it's a lasting one that the player has
+  // already heard of during this stay in the room.
+  claim if last_view(old @memory, turn) is some(last) {
+    every sight: Sight {
+      is_ongoing = sight is :guest(_) | :prop(_) and old @stay.room == turn.hour.room
+      is_gained = turn.sights.has(sight) and not last.has(sight)
+      is_missing = last.has(sight) and not turn.sights.has(sight)
+      result.changes.gained.has(sight)
+          == (is_gained and not (is_ongoing and (old @stay.changes.gained).has(sight)))
+        and result.changes.missing.has(sight)
+          == (is_missing and not (is_ongoing and (old @stay.changes.missing).has(sight)))
+    }
+  } else {
+    result.changes.is_empty()
+  }
+
+  // A difference only counts as heard of once it has been reported.
+  claim every sight in @stay.changes.gained {
+    result.changes.gained.has(sight)
+      or (old @stay.room == @stay.room and (old @stay.changes.gained).has(sight))
+  }
+
+  claim every sight in @stay.changes.missing {
+    result.changes.missing.has(sight)
+      or (old @stay.room == @stay.room and (old @stay.changes.missing).has(sight))
+  }
+
+  claim @stay.room == turn.hour.room
+
+  // A sight is new exactly once, and is never forgotten.
+  claim every sight: Sight {
+    result.new.has(sight) == (turn.sights.has(sight) and not (old @memory.seen).has(sight))
+  }
+
+  claim every sight: Sight {
+    @memory.seen.has(sight) == (turn.sights.has(sight) or (old @memory.seen).has(sight))
+  }
+
+  // This view becomes "last time" for its own spot, and for no other.
+  claim every other: Spot {
+    if other.minute == turn.hour.minute and other.room == turn.hour.room {
+      @memory.views.get(other) == turn.sights
+    } else {
+      @memory.views.get(other) == (old @memory.views).get(other)
+    }
+  }
+
   spot = Spot { minute: turn.hour.minute, room: turn.hour.room }
   has_entered = @stay.room != spot.room
   if has_entered { @stay = Stay {} }
