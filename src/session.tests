@@ -1,3 +1,5 @@
+import random
+
 // Plays commands that are separated by semicolons, and returns the last reply on one line.
 fn reply(script: Str) -> Text {
   var session = Session()
@@ -143,4 +145,34 @@ test "the hints lead from the first loop to the best ending" {
 
   expect reply(script).contains("THE END")
   expect reply("{script}; hint").starts_with("There's nothing left to mend.")
+}
+
+test "a replay narrates what has changed, and carries on" {
+  text = reply("wait 1; terrace; wait 60; tell pip knight; repeat until 3:25")
+  expect text.contains("3:20 * Nobody rescues Admiral.")
+  expect text.contains("(Last time: Pip freeing Admiral; his lead smashing the magnum;")
+  expect text.ends_with("-- 3:25 on the terrace, loop 2 --")
+}
+
+const verbs =
+  "go take use give talk tell close wait follow repeat reset recall look notes hint help"
+
+const objects =
+  "pip odile teddy dog ring knight sausage garden terrace curtains until 3:20 1 2 60 é"
+
+test "any muddle of commands gets an answer that fits the screen" (seed: u64) {
+  var rng = random.new(seed), session = Session()
+  _ = session.begin()
+  for _ in 0..200 {
+    var line = any_word(verbs, edit rng)
+    for _ in 0..rng.below(3) { line.add(" {any_word(objects, edit rng)}") }
+    lines = session.respond(line).lines
+    expect lines.count(printed => not printed.is_empty()) >= 2
+    expect lines.all(printed => printed.size <= 78)
+  }
+}
+
+fn any_word(text: Str, edit rng: random.Rng) -> Text {
+  words = text.words().list()
+  words[rng.below(words.size)]
 }
