@@ -44,6 +44,14 @@ pub data Changes { gained: List<Sight> = [], missing: List<Sight> = [] }
 
 pub fn Changes.is_empty(self) -> Bool { @gained.is_empty() and @missing.is_empty() }
 
+// Carries lasting changes over a minute that has no last time, so that they aren't told again.
+fn Changes.still_true(self, sights: [Sight]) -> Changes {
+  Changes {
+    gained: @gained.filter(sight => sight.is_lasting() and sights.has(sight)),
+    missing: @missing.filter(sight => sight.is_lasting() and not sights.has(sight)),
+  }
+}
+
 // The minute that was told last. The player has heard of all of its changes, either then or
 // earlier in the same stay in the room.
 pub data Stay { room: Room? = none, sights: List<Sight> = [], changes: Changes = Changes {} }
@@ -112,7 +120,7 @@ pub fn Narrator.witness(edit self, action: Action, turn: Turn) -> Report {
   changes = if @memory.views.get(spot) is some(last) {
     Changes { gained: without(turn.sights, last), missing: without(last, turn.sights) }
   } else {
-    Changes {}
+    @stay.changes.still_true(turn.sights)
   }
 
   report = Report {

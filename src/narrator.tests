@@ -34,6 +34,16 @@ test "a lasting difference is told once in each stay" {
   expect narrator.watch(4, :garden, []).changes.missing == [:guest(:teddy)]
 }
 
+test "a gap in memory doesn't make an old difference news" {
+  var narrator = Narrator()
+  for minute in [1, 3] { _ = narrator.watch(minute, :garden, []) }
+  narrator.begin_loop()
+  expect narrator.watch(1, :garden, [:guest(:ines)]).changes.gained == [:guest(:ines)]
+  for minute in [2, 3] {
+    expect narrator.watch(minute, :garden, [:guest(:ines)]).changes.is_empty()
+  }
+}
+
 fn Narrator.ask_teddy(edit self, deed: Deed) -> DeedReport? {
   @witness(:talk(:teddy), Turn { hour: Hour {}, deed, sights: [] }).deed
 }

@@ -44,7 +44,16 @@ fn mentions(text: Str, sight: Sight) -> Bool {
 data Entry { spot: Spot, sights: List<Sight>, deed: Deed?, differences: List<Sight> }
 
 fn differences(diary: [Entry], spot: Spot, sights: [Sight]) -> List<Sight> {
-  last = diary.last_where(entry => entry.spot == spot) else return []
+  last = diary.last_where(entry => entry.spot == spot) else {
+    // With nothing to compare, a difference stands for as long as the room stays as it was.
+    previous = diary[diary.size - 1]
+    return previous.differences.filter(sight => {
+      previous.spot.room == spot.room
+        and sight.is_lasting()
+        and previous.sights.has(sight) == sights.has(sight)
+    })
+  }
+
   (last.sights + sights).filter(sight => last.sights.has(sight) != sights.has(sight))
 }
 
