@@ -42,6 +42,7 @@ pub type Deed =
   | feed_dog
   | lure_dog
   | return_dog
+  | return_dog_to_couple
   | return_ring
   | return_ring_late
   | sober_teddy
@@ -141,7 +142,7 @@ fn use(hour: Hour, item: Item) -> Deed {
 fn gift(hour: Hour, item: Item, guest: Guest) -> Deed? {
   match (item, guest) {
     (:sausage, :admiral) => if hour.dog is :loose | :under_table { :lure_dog } else { :feed_dog }
-    (:dog, :odile) => :return_dog
+    (:dog, :odile) => if hour.courtship is :engaged { :return_dog_to_couple } else { :return_dog }
     (:ring, :teddy) => if hour.is_teddy_drunk { :return_ring_late } else { :return_ring }
     (:coffee, :teddy) if hour.is_teddy_drunk => if hour.ring is :safe {
       :sober_teddy
@@ -156,7 +157,7 @@ fn talk(hour: Hour, guest: Guest) -> Deed {
   match guest {
     :pip if hour.is_pip_knighted => :pip_reports
     :pip => if hour.dog is :with_odile | :tied { :pip_is_guarded } else { :pip_is_sorry }
-    :odile if hour.dog is :at_your_heels => :return_dog
+    :odile if hour.is_carrying(:dog) => use(hour, :dog)
     :odile | :colonel if hour.courtship is :engaged => :couple_is_busy
     :odile => if hour.courtship is :hinted { :odile_is_thinking } else { :odile_is_dry }
     :colonel if hour.magnum is :smashed and hour.minute >= 51 => :colonel_is_undaunted
@@ -177,11 +178,7 @@ fn tell(hour: Hour, guest: Guest, secret: Secret) -> Deed {
   match (guest, secret) {
     (:pip, :knight) if not hour.is_pip_knighted => :knight_pip
     (:teddy, :ring) if hour.ring is :in_hand => :warn_teddy
-    (:teddy, :ring) if hour.is_carrying(:ring) => if hour.is_teddy_drunk {
-      :return_ring_late
-    } else {
-      :return_ring
-    }
+    (:teddy, :ring) if hour.is_carrying(:ring) => use(hour, :ring)
     (:teddy, :ring) if hour.ring is :lost => if hour.room is :garden {
       :point_out_ring
     } else {
@@ -228,7 +225,7 @@ pub fn Deed.apply(self, edit hour: Hour) {
       hour.part_with(:sausage)
       hour.dog = :at_your_heels
     }
-    :return_dog => hour.dog = :in_disgrace
+    :return_dog | :return_dog_to_couple => hour.dog = :in_disgrace
     :return_ring | :return_ring_late | :warn_teddy | :point_out_ring => hour.ring = :safe
     :sober_teddy => {
       hour.part_with(:coffee)

@@ -27,8 +27,7 @@ test "a new consequence is told in full, beside last time" {
   expect last_telling([[freed], [napping]]) == [
     "",
     "3:01 * Nobody rescues Admiral. He walks to the end of his lead, finds that it",
-    "       is still there, and pours himself onto the flagstones for a nap. Above",
-    "       him the magnum goes on getting warmer.",
+    "       is still there, and pours himself onto the flagstones for a nap.",
     "       (Last time: Pip freeing Admiral.)",
     "",
   ]

@@ -90,8 +90,8 @@ pub table deed_words(deed: Deed) -> Words {
   :feed_dog                => Words(
     "Admiral absorbing a sausage",
     """
-      The sausage ceases to exist. Admiral would follow you to the ends of the earth, if he weren't
-      on a lead.
+      The sausage ceases to exist. If Admiral is ever at liberty, he will remember who his friends
+      are.
       """,
   )
 
@@ -108,6 +108,14 @@ pub table deed_words(deed: Deed) -> Words {
     """
       Odile takes the lead between two fingers. "He has been enjoying himself," she says. "I can
       smell it. He will sit on the terrace until he is sorry, and I shall have to supervise."
+      """,
+  )
+
+  :return_dog_to_couple    => Words(
+    "handing Admiral to the old couple",
+    """
+      "Oh, has he been loose?" says Odile, who would forgive anybody anything. The Colonel takes the
+      lead, and tells Admiral that he's going to like the sea.
       """,
   )
 
@@ -219,7 +227,8 @@ pub table deed_words(deed: Deed) -> Words {
   :pip_is_guarded          => Words(
     "Pip keeping her own counsel",
     """
-      "It isn't a colander," says Pip. You ask what it is. "You'd laugh. I only tell dogs."
+      "That isn't a colander," says Pip, of your colander. You ask what it is. "You'd laugh. I only
+      tell dogs."
       """,
   )
 

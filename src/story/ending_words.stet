@@ -82,8 +82,8 @@ pub table fate_words(fate: Fate) -> Words {
   :pip_honored    => Words(
     "Sir Pip getting her due",
     """
-      The second puff goes to Sir Pip, for services to the tower. She eats it without removing her
-      helmet.
+      The second puff goes to Sir Pip, for services to the tower. She eats it without lowering her
+      spoon.
       """,
   )
 

@@ -125,7 +125,7 @@ pub table scene_words(scene: Scene) -> Words {
     "Admiral napping, unrescued",
     """
       Nobody rescues Admiral. He walks to the end of his lead, finds that it is still there, and
-      pours himself onto the flagstones for a nap. Above him the magnum goes on getting warmer.
+      pours himself onto the flagstones for a nap.
       """,
   )
 
