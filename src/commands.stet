@@ -1,7 +1,7 @@
 // Reads a typed line. The first word is the verb, and its nouns are picked out from the rest, so
 // "give the dog a sausage" means the same as "give sausage dog".
 import ./actions { Action }
-import ./hour { Guest }
+import ./hour { Guest, Item }
 import ./house { Direction, Room }
 import ./minutes { Minute, parse_time }
 import ./nouns { direction_named, guest_named, item_named, room_named, secret_named }
@@ -33,6 +33,10 @@ pub table Confusion | message: Str {
   where             | "Go where? Name a room or a direction."
   whom              | "Whom? Name Pip, Odile, the Colonel, Ines, Teddy or Admiral."
   what              | "Name something that you could carry in an apron or lead by the collar."
+  which_gift        | "Name both, as in GIVE SAUSAGE TO DOG."
+  not_yours         | "A caterer who confiscates things doesn't work again. You'll have to be subtler."
+  immovable         | "It took four people to put the tower there. You'll have to work on the guests."
+  sabotage          | "The afternoon needs no help from you in going wrong."
   which_secret      | "That's no secret that you know. Your NOTES list the ones that you do."
   when              | "Give a time from 3:00 to 4:00, such as 3:20, or from 1 to 60 minutes."
   which_hour        | "Try REPEAT, REPEAT UNTIL 3:20, or REPEAT LOOP 2 UNTIL 3:20."
@@ -40,6 +44,7 @@ pub table Confusion | message: Str {
 
 // Fails with a Confusion.
 pub fn parse(line: Str) -> Command {
+  if line.trim() == "?" { return :help }
   words = line.lower_ascii().words().map(word => Text(word.trim_chars(punctuation)))
   verb = words.first() else fail Confusion.unknown_verb
   rest = words[1..]
@@ -60,20 +65,21 @@ pub fn parse(line: Str) -> Command {
     "timeline" => :timeline
     "recall" => :recall(named(rest, word => word.to_int()))
     "hint" | "think" => :hint
-    "help" | "?" => :help
+    "help" => :help
     "quit" | "q" => :quit
     _ if action(verb, rest) is some(chosen) => :act(chosen)
     else => destination(words[..1]) else fail Confusion.unknown_verb
   }
 }
 
-const punctuation = ascii_set(".,!\"'")
+const punctuation = ascii_set(".,!?\"'")
 
 // Returns none if the verb isn't one that takes a minute.
 fn action(verb: Str, words: [Text]) -> Action? {
   match verb {
-    "take" | "get" | "pick" | "grab" | "catch" =>
-      :get(named(words, item_named) else fail Confusion.what)
+    "take" | "get" | "pick" | "grab" | "catch" | "move" => :get(portable(words))
+    "untie" | "free" | "push" | "kick" | "break" | "smash" => fail Confusion.sabotage
+    "open" if words.has("curtains") => fail Confusion.sabotage
     "use" | "put" | "tie" => :use(named(words, item_named) else fail Confusion.what)
     "mop" | "wipe" => :use(:towel)
     "ice" | "chill" => :use(:ice)
@@ -89,11 +95,23 @@ fn action(verb: Str, words: [Text]) -> Action? {
   }
 }
 
+fn portable(words: [Text]) -> Item {
+  named(words, item_named) else fail (named(words, why_not_taken) else Confusion.what)
+}
+
+table why_not_taken(word: Str) -> Confusion? {
+  "magnum" or "champagne" or "bottle" or "saber" or "sword" or "brandy" or "camera" => :not_yours
+  "tower" or "table" or "cake" => :immovable
+  else                         => none
+}
+
 // Admiral can be given as well as given to, so he's the gift only if nothing else is.
 fn gift(words: [Text]) -> Action {
   items = words.filter_map(word => item_named(word))
-  item = (items.first_where(each => each is not :dog) else items.first()) else fail Confusion.what
-  :give(item, guest(words.filter(word => item_named(word) != item)))
+  item =
+    (items.first_where(each => each is not :dog) else items.first()) else fail Confusion.which_gift
+  others = words.filter(word => item_named(word) != item)
+  :give(item, named(others, guest_named) else fail Confusion.which_gift)
 }
 
 fn destination(words: [Text]) -> Command? {

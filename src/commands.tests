@@ -23,8 +23,12 @@ test parse {
 test "a line that isn't understood says what's missing" {
   expect parse(each("", "dance", "close door", "é")) fails :unknown_verb
   expect parse("go home") fails :where
-  expect parse(each("talk", "give sausage", "give dog")) fails :whom
-  expect parse("take tower") fails :what
+  expect parse("talk") fails :whom
+  expect parse(each("give", "give sausage", "give dog", "give it to the dog")) fails :which_gift
+  expect parse("take sink") fails :what
+  expect parse("take tower") fails :immovable
+  expect parse("move the magnum") fails :not_yours
+  expect parse(each("untie admiral", "open curtains")) fails :sabotage
   expect parse("tell pip a joke") fails :which_secret
   expect parse(each("wait 0", "wait 61", "wait until", "wait until 20", "wait 4:01")) fails :when
   expect parse(each("repeat until 20", "repeat 1 2", "repeat until 5:00")) fails :which_hour
