@@ -9,6 +9,11 @@ test parse {
   "talk to the best man"                  => :act(:talk(:teddy))
   "tell odile about the colonel's letter" => :act(:tell(:odile, :letter))
   "shut the curtains"                     => :act(:close_curtains)
+  "mop the floor"                         => :act(:use(:towel))
+  "chill magnum"                          => :act(:use(:ice))
+  "knight pip"                            => :act(:tell(:pip, :knight))
+  "give colonel coffee"                   => :act(:give(:coffee, :colonel))
+  "?"                                     => :help
   "wait"                                  => :wait(:until_news)
   "wait for 5 minutes"                    => :wait(:minutes(5))
   "wait until 3:20"                       => :wait(:until(20))
