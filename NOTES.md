@@ -12,3 +12,15 @@
 4. If something in front of me differs from last time, I'm told, even if it's something that fails to happen.
 5. I read an event in full the first time, beside what happened last time, and only a phrase after that.
 6. The tower can be saved, but only with something that I learned in an earlier loop.
+
+## Other rules that a player would notice
+- An action takes one minute, and so does each room of a walk. A refused or misread command takes none.
+- A secret has to be witnessed before it can be told, even if the player has guessed it. The same goes for taking the ring from the fountain.
+- The gong brings you to the ballroom at four, wherever you are. If several accidents are waiting, only the quickest is seen.
+- A fall resets the hour by itself. If the tower stands, the game waits at four for `reset` or `quit`.
+- Every step of a replay, even a wait, has to begin in the room where it began before. A step that's still possible but turns out differently is narrated, and the replay goes on.
+- A replay of a loop that was given up early ends where that loop did.
+- A lasting difference, such as an absent guest, is told when it begins and whenever you walk in on it, and not every minute.
+- Your own action is compared with the last time that you tried it, at any minute of any loop. Leaving it undone isn't narrated, but its consequences are.
+- A plain `wait` lasts ten minutes at most. No wait, walk or replay carries on past four.
+- You can follow a guest who is in the room or has just left it.
