@@ -42,6 +42,34 @@ test "a walk doesn't carry on into the next loop" {
   expect reply("wait 59; terrace").ends_with("-- 3:00 in the kitchen, loop 2 --")
 }
 
+test "waking a guest is declined, whether or not they're here or asleep" {
+  var script = "north; wait until 3:46"
+  for line in ["wake admiral", "wake up the dog", "wake odile", "Wake Teddy up!", "wake ines"] {
+    script.add("; {line}")
+    expect reply(script)
+      == "It's a rule of the trade that a caterer never wakes a guest. "
+        + "-- 3:46 in the ballroom, loop 1 --"
+  }
+}
+
+test "giving up the hour takes a line of its own" {
+  var script = "wait 5"
+  for line in ["sleep until 3:20", "reset the table"] {
+    script.add("; {line}")
+    expect reply(script).contains("RESET")
+    expect reply(script).ends_with("-- 3:05 in the kitchen, loop 1 --")
+  }
+
+  expect reply("{script}; Wake up!").ends_with("-- 3:00 in the kitchen, loop 2 --")
+}
+
+test "leaving the game takes a line of its own" {
+  expect reply("quit stalling").contains("QUIT")
+  expect reply("quit stalling").ends_with("-- 3:00 in the kitchen, loop 1 --")
+  expect reply("quit stalling; look").starts_with("The kitchen. Every pan")
+  expect reply("quit stalling; look; Quit.") == "You hang up your apron."
+}
+
 const learn_everything =
   "garden; wait 3:06; terrace; wait 3:20; library; wait 3:42; garden; wait 4:00"
 
