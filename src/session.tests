@@ -204,3 +204,65 @@ fn any_word(text: Str, edit rng: random.Rng) -> Text {
   words = text.words().list()
   words[rng.below(words.size)]
 }
+
+// Every way to follow the verb with up to three of the words.
+fn lines_from(verb: Str, words: Str) -> List<Text> {
+  var lines: List<Text> = [verb]
+  for _ in 0..3 {
+    lines = lines.flat_map(line => words.words().map(word => "{line} {word}"))
+    lines.push(verb)
+  }
+
+  lines
+}
+
+fn session_after(script: Str) -> Session {
+  var session = Session()
+  _ = session.begin()
+  for line in script.split(';') { _ = session.respond(line) }
+  session
+}
+
+const other_verbs = """
+  go walk run enter wait z follow f repeat replay r look l examine x search inventory i map notes
+  secrets timeline recall hint think help take get pick grab catch move untie free push kick break
+  smash open use put tie mop wipe ice chill feed give show return talk ask speak pet tell warn
+  knight close shut draw north garden don't
+  """
+
+test "the hour and the game are given up by just the lines that ask for that" {
+  before = session_after(each("wait 5", "{learn_everything}; {perfect_hour}"))
+  verb = each("reset", "sleep", "wake", "quit", "q")
+  for line in lines_from(verb, "up the dog until 3:20 reset quit 🐶") {
+    for typed in [
+      line,
+      "\"{line.upper_ascii()}!\"",
+      " {line.replace(" ", ", ")} ...",
+      "{line} ;…",
+    ] {
+      var session = copy before
+      text = session.respond(typed).lines.join(" ")
+      if line is "reset" | "sleep" | "wake" | "wake up" {
+        expect session.game.loop_number() == before.game.loop_number() + 1
+      } else {
+        expect session.game == before.game
+        expect text.contains(match verb {
+          "quit" | "q" => if line == verb { "You hang up your apron." } else { "QUIT" }
+          "wake" if line.contains("dog") => "never wakes a guest"
+          else => "RESET"
+        })
+      }
+
+      expect session.has_quit == (line is "quit" | "q")
+    }
+  }
+}
+
+test "no other verb costs the hour or the game" {
+  before = session_after("wait 5")
+  for line in lines_from(each(other_verbs.words().list()), "up pip until 3:20 reset quit") {
+    var session = copy before
+    _ = session.respond(line)
+    expect session.game.loop_number() == 1 and not session.has_quit
+  }
+}
