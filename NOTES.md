@@ -12,11 +12,14 @@
 4. If something in front of me differs from last time, I'm told, even if it's something that fails to happen.
 5. I read an event in full the first time, beside what happened last time, and only a phrase after that.
 6. The tower can be saved, but only with something that I learned in an earlier loop.
+7. I never lose the hour, or the game, to a command that didn't ask for that.
 
 ## Other rules that a player would notice
 - An action takes one minute, and so does each room of a walk. A refused or misread command takes none.
 - A secret has to be witnessed before it can be told, even if the player has guessed it. The same goes for taking the ring from the fountain.
 - The gong brings you to the ballroom at four, wherever you are. If several accidents are waiting, only the quickest is seen.
+- The hour is given up only by `reset`, `sleep`, `wake` or `wake up` alone on the line, and the game is left only by `quit` or `q` alone, or by the end of input. Capitals and sentence punctuation don't matter.
+- Any other line that begins with one of those words takes no time and changes nothing. `wake` and a guest is declined, whether or not they're here or asleep, and the rest are told to type RESET or QUIT.
 - A fall resets the hour by itself. If the tower stands, the game waits at four for `reset` or `quit`.
 - Every step of a replay, even a wait, has to begin in the room where it began before. A step that's still possible but turns out differently is narrated, and the replay goes on.
 - A replay of a loop that was given up early ends where that loop did.

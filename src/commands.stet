@@ -1,5 +1,6 @@
 // Reads a typed line. The first word is the verb, and its nouns are picked out from the rest, so
 // "give the dog a sausage" means the same as "give sausage dog".
+import unicode
 import ./actions { Action }
 import ./hour { Guest, Item }
 import ./house { Direction, Room }
@@ -40,6 +41,9 @@ pub table Confusion | message: Str {
   which_secret      | "That's no secret that you know. Your NOTES list the ones that you do."
   when              | "Give a time from 3:00 to 4:00, such as 3:20, or from 1 to 60 minutes."
   which_hour        | "Try REPEAT, REPEAT UNTIL 3:20, or REPEAT LOOP 2 UNTIL 3:20."
+  waking_a_guest    | "It's a rule of the trade that a caterer never wakes a guest."
+  maybe_reset       | "If you mean to give up this hour, type RESET by itself."
+  maybe_quit        | "If you mean to leave the game, type QUIT by itself."
 }
 
 // Fails with a Confusion.
@@ -53,7 +57,7 @@ pub fn parse(line: Str) -> Command {
     "wait" | "z" => :wait(span(rest))
     "follow" | "f" => :follow(guest(rest), span(rest.filter(word => not names_guest(word))))
     "repeat" | "replay" | "r" => repeat(rest)
-    "reset" | "sleep" | "wake" => :reset
+    "reset" | "sleep" | "wake" => reset(verb, unpunctuated(rest))
     "look" | "l" | "examine" | "x" | "search" => if rest.all(word => word == "around") {
       :look
     } else {
@@ -66,13 +70,28 @@ pub fn parse(line: Str) -> Command {
     "recall" => :recall(named(rest, word => word.to_int()))
     "hint" | "think" => :hint
     "help" => :help
-    "quit" | "q" => :quit
+    "quit" | "q" => if unpunctuated(rest).is_empty() { :quit } else { fail Confusion.maybe_quit }
     _ if action(verb, rest) is some(chosen) => :act(chosen)
     else => destination(words[..1]) else fail Confusion.unknown_verb
   }
 }
 
 const punctuation = ascii_set(".,!?\"'")
+
+// A word that's all punctuation is dropped, so that "quit ..." has nothing after its verb.
+fn unpunctuated(words: [Text]) -> List<Text> {
+  words.filter_map(word => {
+    bare = unicode.trim_where(word, c => unicode.category(c).label.starts_with("P"))
+    if bare.is_empty() { none } else { Text(bare) }
+  })
+}
+
+// A reset can't be undone, so no word after the verb is ignored.
+fn reset(verb: Str, words: [Text]) -> Command {
+  if words.is_empty() or (verb == "wake" and words is ["up"]) { return :reset }
+  if verb == "wake" and named(words, guest_named) is not none { fail Confusion.waking_a_guest }
+  fail Confusion.maybe_reset
+}
 
 // Returns none if the verb isn't one that takes a minute.
 fn action(verb: Str, words: [Text]) -> Action? {
