@@ -70,6 +70,12 @@ test "leaving the game takes a line of its own" {
   expect reply("quit stalling; look; Quit.") == "You hang up your apron."
 }
 
+test "four minutes isn't taken for four o'clock" {
+  line = each("wait four minutes", "follow pip for four minutes")
+  expect reply(line) == "{Confusion.when.message} -- 3:00 in the kitchen, loop 1 --"
+  expect reply(each("wait four", "wait until four")).contains("4:00 The gong.")
+}
+
 const learn_everything =
   "garden; wait 3:06; terrace; wait 3:20; library; wait 3:42; garden; wait 4:00"
 
