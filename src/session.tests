@@ -264,11 +264,16 @@ test "the hour and the game are given up by just the lines that ask for that" {
   }
 }
 
-test "no other verb costs the hour or the game" {
+test "no other verb costs the game, or the hour unless it asks for four o'clock" {
   before = session_after("wait 5")
-  for line in lines_from(each(other_verbs.words().list()), "up pip until 3:20 reset quit") {
+  verb = each(other_verbs.words().list())
+  for line in lines_from(verb, "up pip until 3:20 reset quit 4 four minute minutes") {
     var session = copy before
     _ = session.respond(line)
-    expect session.game.loop_number() == 1 and not session.has_quit
+    asks_for_four = verb is "wait" | "z" | "follow" | "f"
+      and line.contains("four")
+      and (line.contains("until") or not line.contains("minute"))
+    expect session.game.loop_number() == 1 or asks_for_four
+    expect not session.has_quit
   }
 }
