@@ -157,6 +157,7 @@ fn span(words: [Text]) -> Span {
   match words.filter(word => word is not "for" | "minute" | "minutes") {
     [] => :until_news
     [word] if word.parse_digits(10) is some(count) and 1 <= count <= 60 => :minutes(Int(count))
+    ["four"] if words.any(word => word is "minute" | "minutes") => fail Confusion.when
     [time] | ["until" | "till" | "to", time] => :until(parse_time(time) else fail Confusion.when)
     else => fail Confusion.when
   }
