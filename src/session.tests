@@ -188,6 +188,35 @@ test "a replay narrates what has changed, and carries on" {
   expect text.ends_with("-- 3:25 on the terrace, loop 2 --")
 }
 
+const teddy_drinks = "go terrace; wait until 3:20; reset; tell pip knight"
+
+test "Teddy is seen to sway when he walks in, and it's told once" {
+  ballroom = "{teddy_drinks}; north; wait until 3:58"
+  expect reply(ballroom)
+    .ends_with("3:58 Teddy turns up. Teddy is swaying. -- 3:58 in the ballroom, loop 2 --")
+  expect not reply("{ballroom}; wait 1").contains("sway")
+
+  expect reply("{teddy_drinks}; wait until 3:58").ends_with(
+    "3:57 Teddy turns up. Teddy is swaying. 3:58 Teddy leaves for the ballroom. "
+      + "-- 3:58 in the kitchen, loop 2 --"
+  )
+}
+
+test "Teddy's swaying is marked if he was sober last time, and it's told once" {
+  sober_loop = "go terrace; wait until 3:20; west; wait until 4:00"
+  text = reply("{sober_loop}; tell pip knight; north; wait until 3:59")
+  expect text.contains("3:58 Teddy turns up. * Teddy is swaying. Not so last time. --")
+  expect text.count("sway") == 1
+}
+
+test "an event speaks of the mark that it leaves, since a later loop recalls that" {
+  expect reply("north; wait 3:45; wait 1").contains("tail")
+  expect reply("{teddy_drinks}; cellar; wait 3:34; wait 1").contains("sway")
+
+  odile_leaves = "take sausage; wait 3:30; feed dog; north; give dog to odile"
+  expect reply("{odile_leaves}; wait 3:44; wait 1").contains("lean")
+}
+
 const verbs =
   "go take use give talk tell close wait follow repeat reset recall look notes hint help"
 
