@@ -4,7 +4,7 @@ import ./endings { Fall, Fate, fall }
 import ./hour { Guest, Hour, Item, Secret }
 import ./house { Room }
 import ./scenes { Scene }
-import ./turns { Prop, Sight, Turn, take_turn }
+import ./turns { Prop, Sight, Turn, opening_sights, take_turn }
 
 pub fn every_action() -> List<Action> {
   var actions: List<Action> = [:wait, :close_curtains]
@@ -21,17 +21,19 @@ pub fn every_action() -> List<Action> {
 
 data Position { hour: Hour, known: [Bool; 4] }
 
-fn explore(knows_everything: Bool, visit: fn(Turn)) {
+// Visits every minute that can be played, along with the one before it.
+pub fn explore(knows_everything: Bool, visit: fn(Turn, Turn)) {
   actions = every_action()
-  var positions = Set.of([Position { hour: Hour {}, known: [knows_everything; 4] }])
+  waking = Turn { hour: Hour {}, deed: none, sights: opening_sights() }
+  var positions = Map.of_pairs([(Position { hour: Hour {}, known: [knows_everything; 4] }, waking)])
   for _ in 0..60 {
-    var later = Set<Position>()
-    for position in positions {
+    var later = Map<Position, Turn>()
+    for position, previous in positions {
       for action in actions {
         if action.needed_secret() is some(secret) and not position.known[Int(secret)] { continue }
         turn = take_turn(position.hour, action) catch _ { continue }
-        visit(turn)
-        later.add(position.after(turn))
+        visit(previous, turn)
+        later[position.after(turn)] = turn
       }
     }
 
@@ -50,13 +52,13 @@ fn Position.after(self, turn: Turn) -> Position {
 
 test "nothing saves the tower in the first loop" {
   set_time_limit(120s)
-  explore(knows_everything: false, turn => { expect not turn.sights.has(:tower_stands) })
+  explore(knows_everything: false, (_, turn) => { expect not turn.sights.has(:tower_stands) })
 }
 
 test "every passage can be reached, and no wedding goes ahead without its ring" {
   set_time_limit(120s)
   var seen = Set<Sight>(), done = Set<Deed>()
-  explore(knows_everything: true, turn => {
+  explore(knows_everything: true, (_, turn) => {
     seen.extend(turn.sights)
     if turn.deed is some(deed) { done.add(deed) }
     if turn.hour.is_over() {

@@ -9,7 +9,8 @@ import ./page { Page }
 import ./prose { narrate }
 import ./story/deed_words { deed_words }
 import ./story/sight_words { sight_words }
-import ./turns { Sight, opening_sights, take_turn }
+import ./story/words { Words }
+import ./turns { Prop, Sight, opening_sights, take_turn }
 
 // A caterer who mostly does what they did last loop, so that loops often share a spot.
 fn choose(game: Game, edit rng: random.Rng) -> Action {
@@ -25,7 +26,7 @@ fn choose(game: Game, edit rng: random.Rng) -> Action {
 
 fn flattened(text: Str) -> Text { text.lower_ascii().words().list().join(" ") }
 
-fn printed(report: Report) -> Text {
+pub fn printed(report: Report) -> Text {
   var page = Page {}
   narrate(edit page, report)
   expect page.lines.all(line => line.size <= 78)
@@ -37,8 +38,49 @@ fn mentions(text: Str, sight: Sight) -> Bool {
     return text.contains(flattened(guest.title)) and text.contains("for the {room.name}")
   }
 
-  words = sight_words(sight)
+  has_words(text, sight_words(sight))
+}
+
+fn has_words(text: Str, words: Words) -> Bool {
   text.contains(flattened(words.phrase)) or text.contains(flattened(words.full))
+}
+
+// What a passage has to say for its reader to know that the prop is there.
+table giveaway(prop: Prop) -> Str {
+  :dog_tied      => "hound to the railing"
+  :warm_magnum   => "magnum on the railing, in full sun"
+  :iced_magnum   => "magnum down in the bucket of ice"
+  :shards        => "bursts on the flagstones"
+  :empty_magnum  => "fires its cork"
+  :sunlight      => "a slab of june falls"
+  :sagging_tower => "to lean"
+  :tail          => "his tail"
+  :puddle        => "water slides out"
+  :drunk_teddy   => "to sway"
+}
+
+// Whether the text tells the sight, by a sentence of its own or by one of the minute's events.
+pub fn tells(text: Str, sight: Sight, deed: Deed?, sights: [Sight]) -> Bool {
+  match sight {
+    :guest(guest) => has_sentence(text, guest.title, ["is here", "are here", "turns up", "turn up"])
+    :leaving(guest, room) =>
+      has_sentence(text, guest.title, ["leaves for the {room.name}", "leave for the {room.name}"])
+    :prop(prop) => {
+      var events = sights.filter(each => each.is_story()).map(story => sight_words(story))
+      if deed is some(done) { events.push(deed_words(done)) }
+      text.contains(flattened(sight_words(sight).full))
+        or events.any(
+          event => has_words(text, event) and flattened(event.full).contains(giveaway(prop))
+        )
+    }
+    else => mentions(text, sight)
+  }
+}
+
+fn has_sentence(text: Str, subject: Str, endings: [Text]) -> Bool {
+  text.split('.').any(sentence => {
+    sentence.contains(flattened(subject)) and endings.any(ending => sentence.ends_with(ending))
+  })
 }
 
 data Entry { spot: Spot, sights: List<Sight>, deed: Deed?, differences: List<Sight> }
@@ -72,6 +114,11 @@ fn check_minute(diary: [Entry], now: Entry, text: Str) {
   }
 
   if news.is_empty() and now.deed is none { expect marked is none }
+
+  for sight in now.sights {
+    was_in_view = previous.spot.room == now.spot.room and previous.sights.has(sight)
+    expect was_in_view or tells(text, sight, now.deed, now.sights)
+  }
 
   for sight in now.sights.filter(each => each.is_story()) {
     is_new = not diary.any(entry => entry.sights.has(sight))

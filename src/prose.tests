@@ -1,5 +1,7 @@
+import ./fairness { explore }
 import ./hour { Hour }
-import ./narrator { Narrator }
+import ./narrator { Narrator, Spot }
+import ./playthroughs { printed, tells }
 import ./turns { Turn }
 
 // Shows the narrator one minute on the terrace in each loop, and returns the last loop's lines.
@@ -48,3 +50,40 @@ test "guests who act together share a sentence" {
 }
 
 test "a quiet minute passes in silence" { expect last_telling([[], []]).is_empty() }
+
+// Drops what the narrator can't see, so that turns which look alike are only tried once.
+fn as_seen(turn: Turn) -> Turn {
+  Turn { ..turn, hour: Hour { minute: turn.hour.minute, room: turn.hour.room } }
+}
+
+fn spot_of(turn: Turn) -> Spot { Spot { minute: turn.hour.minute, room: turn.hour.room } }
+
+// What comes into view in the turn, and isn't in the printed words.
+fn untold_sights(last_view: List<Sight>?, previous: Turn, turn: Turn) -> List<Sight> {
+  var narrator = Narrator()
+  if last_view is some(sights) { _ = narrator.witness(:wait, Turn { ..turn, sights }) }
+  narrator.begin_loop()
+  _ = narrator.witness(:wait, previous)
+  text = printed(narrator.witness(:wait, turn))
+  turn.sights.filter(sight => {
+    was_in_view = previous.hour.room == turn.hour.room and previous.sights.has(sight)
+    not was_in_view and not tells(text, sight, turn.deed, turn.sights)
+  })
+}
+
+test "whatever comes into view is told, in any hour and whatever was there last time" {
+  set_time_limit(120s)
+  var moments = Set<(Turn, Turn)>(), views = Map<Spot, List<List<Sight>>>()
+  explore(knows_everything: true, (previous, turn) => {
+    moments.add((Turn { ..as_seen(previous), deed: none }, as_seen(turn)))
+  })
+
+  for (_, turn) in moments {
+    views.get_or_insert(spot_of(turn), []).push_unique(turn.sights)
+  }
+
+  for (previous, turn) in moments {
+    expect untold_sights(none, previous, turn) == []
+    for view in views[spot_of(turn)] { expect untold_sights(view, previous, turn) == [] }
+  }
+}
