@@ -13,6 +13,7 @@
 5. I read an event in full the first time, beside what happened last time, and only a phrase after that.
 6. The tower can be saved, but only with something that I learned in an earlier loop.
 7. I never lose the hour, or the game, to a command that didn't ask for that.
+8. Whatever comes into view is told in that minute, by a sentence of its own or by the event that put it there. So the narrator never recalls something from last time that I wasn't told.
 
 ## Other rules that a player would notice
 - An action takes one minute, and so does each room of a walk. A refused or misread command takes none.

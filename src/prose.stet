@@ -7,7 +7,7 @@ import ./story/room_words { room_description }
 import ./story/secret_words { secret_words }
 import ./story/sight_words { sight_words }
 import ./story/words { capitalized, listed }
-import ./turns { Sight }
+import ./turns { Sight, left_by_deed, left_by_scene }
 
 // Only a change from last time is marked in the margin.
 table Mark | symbol: Str {
@@ -31,9 +31,9 @@ pub fn narrate(edit page: Page, report: Report) {
 fn paragraphs(report: Report) -> List<Paragraph> {
   var told = if report.deed is some(deed) { deed_paragraphs(deed) } else { List<Paragraph>() }
 
-  // A prop that appears as you watch needs no mention, since a scene has just put it there.
   unchanged = report.appeared.filter(sight => {
-    not report.changes.gained.has(sight) and (report.has_entered or sight is not :prop(_))
+    not report.changes.gained.has(sight)
+      and (report.has_entered or not is_left_by_event(report, sight))
   })
 
   told.append(describe(report, unchanged, :plain, heading(report)))
@@ -43,6 +43,13 @@ fn paragraphs(report: Report) -> List<Paragraph> {
   }
 
   told
+}
+
+// Whether the sight is a prop that one of this minute's events has put there, and so tells of.
+fn is_left_by_event(report: Report, sight: Sight) -> Bool {
+  :prop(prop) = sight else return false
+  if report.deed is some(done) and left_by_deed(done.deed) == prop { return true }
+  report.sights.any(event => event is :scene(scene) and left_by_scene(scene) == prop)
 }
 
 fn deed_paragraphs(report: DeedReport) -> List<Paragraph> {

@@ -56,6 +56,25 @@ fn Prop.place(self, hour: Hour) -> Room? {
   }
 }
 
+// The prop that an event puts in view. The event's passage has to speak of it.
+pub table left_by_scene(scene: Scene) -> Prop? {
+  :odile_ties_dog                         => :dog_tied
+  :colonel_funks_it or :odile_sets_a_time => :warm_magnum
+  :dog_smashes_magnum                     => :shards
+  :teddy_finds_brandy                     => :drunk_teddy
+  :ines_opens_curtains                    => :sunlight
+  :caramel_softens                        => :sagging_tower
+  :dog_hides                              => :tail
+  :magnum_bursts                          => :empty_magnum
+  :bucket_leaks                           => :puddle
+  else                                    => none
+}
+
+pub table left_by_deed(deed: Deed) -> Prop? {
+  :ice_magnum => :iced_magnum
+  else        => none
+}
+
 pub data Turn { hour: Hour, deed: Deed?, sights: List<Sight> }
 
 // The caterer acts first, then the guests walk, and then scenes play. Fails with a Refusal if the

@@ -184,7 +184,8 @@ pub table scene_words(scene: Scene) -> Words {
     """
       Teddy has come down here to work out how to tell his best friend that there is no ring. He
       tries it on a barrel. Then he notices the plum brandy, and wonders if it might come out better
-      after a small one.
+      after a small one. He has a large one, and
+      begins to sway.
       """,
   )
 
@@ -245,6 +246,7 @@ pub table scene_words(scene: Scene) -> Words {
     """
       The tower has begun to shine. A bead of caramel gathers on its sunny side and runs all the way
       down, and from somewhere deep within comes a small, relaxed tick. No shade will mend that now.
+      Very slightly, it starts to lean.
       """,
   )
 
@@ -252,7 +254,7 @@ pub table scene_words(scene: Scene) -> Words {
     "Admiral creeping under the table",
     """
       Admiral walks twice around one leg of the tower's table, trailing his lead, and vanishes under
-      the cloth. There is a sigh, and then a snore.
+      the cloth. There is a sigh, and then a snore. He has forgotten to bring in his tail.
       """,
   )
 
