@@ -1,9 +1,7 @@
 # Notes
 
 ## Open questions about the spec
-- **How can a replay's step become impossible, if the same actions give the same hour?** Only if the hour has already gone differently. So a replay starts at the present minute, and takes the steps that the earlier loop took from that minute on. One that starts at 3:00 is never stopped.
-- **Which loop is "last time"?** The latest one in which you stood in the same room at the same minute. An event is familiar if you've seen it in any loop.
-- **Should knowledge outlast the program?** The spec only speaks of resets, so nothing is saved.
+- **Should a plain `follow GUEST` stop short of four?** It goes on until you see something new, as HELP says. So if the rest of that guest's hour is familiar, it runs to the gong. That's taken to be what the command asks for.
 
 ## Rules that must always hold
 1. If I do the same things, I get the same hour, whatever I know and whichever loop it is.
@@ -22,8 +20,11 @@
 - The hour is given up only by `reset`, `sleep`, `wake` or `wake up` alone on the line, and the game is left only by `quit` or `q` alone, or by the end of input. Capitals and sentence punctuation don't matter.
 - Any other line that begins with one of those words takes no time and changes nothing. `wake` and a guest is declined, whether or not they're here or asleep, and the rest are told to type RESET or QUIT.
 - A fall resets the hour by itself. If the tower stands, the game waits at four for `reset` or `quit`.
+- Nothing is saved between runs.
+- A replay starts at the present minute, and takes the steps that the earlier loop took from that minute on. One that starts at 3:00 is never stopped.
 - Every step of a replay, even a wait, has to begin in the room where it began before. A step that's still possible but turns out differently is narrated, and the replay goes on.
 - A replay of a loop that was given up early ends where that loop did.
+- "Last time" is the latest loop in which you stood in that room at that minute. An event is familiar if you've seen it in any loop.
 - A lasting difference, such as an absent guest, is told when it begins and whenever you walk in on it, and not every minute.
 - Your own action is compared with the last time that you tried it, at any minute of any loop. Leaving it undone isn't narrated, but its consequences are.
 - A plain `wait` lasts ten minutes at most. No wait, walk or replay carries on past four.

@@ -16,8 +16,9 @@ It reads and prints whole lines. Nothing is saved when you quit.
 | `talk to pip`, `tell GUEST SECRET` | hear someone out, or use what you've learned |
 | `take sausage`, `use sausage`, `give sausage to dog` | meddle |
 | `repeat until 3:20`, `repeat 2` | do what you did last loop, or in loop 2, from this minute on |
-| `reset` | wake at three without waiting for four |
-| `look`, `map`, `notes`, `timeline`, `recall`, `hint`, `help`, `quit` | stop and think, which takes no time |
+| `reset`, `sleep`, `wake` or `wake up`, alone on the line | wake at three without waiting for four |
+| `look`, `map`, `notes`, `timeline`, `recall`, `hint`, `help` | stop and think, which takes no time |
+| `quit` or `q`, alone on the line | leave the game |
 
 The narrator tells an event in full once, and after that in a phrase. A `*` marks what differs from last time. Here is the first puzzle, spoiled. Type `wait 1`, `go terrace` and `wait until 4:00`. Then, in the second loop, `tell pip knight` and `repeat until 3:20`:
 
@@ -51,6 +52,8 @@ There are four secrets, seven ways for the tower to fall, several ways to save i
 ## What's only tested
 
 - That the report reaches the printed page, in full or as a phrase and beside last time. Random playthroughs check the words against a plain diary. The same tests cover the telling of your own actions.
+- That whatever comes into view is told in that minute, by its own sentence or by the event that put it there. A test tries every minute that can be played, against everything that could have been there last time.
+- That the hour and the game are lost only to a line that asks for that. Tests follow each verb with up to three words from a short list.
 - That no first loop can save the tower, and that every scene and ending can be reached. A test searches every way that the hour can go.
 - Which actions are possible, what can be seen from a room, how commands are read, and that the hints lead to the best ending.
 
