@@ -114,6 +114,47 @@ pub fn Narrator.witness(edit self, action: Action, turn: Turn) -> Report {
     }
   }
 
+  // The report is on this minute, and picks out all that has just come into view.
+  claim result.spot.minute == turn.hour.minute and result.spot.room == turn.hour.room
+  claim result.sights == turn.sights and @stay.sights == turn.sights
+  claim result.has_entered == (old @stay.room != turn.hour.room)
+  claim every sight: Sight {
+    was_in_view = old @stay.room == turn.hour.room and (old @stay.sights).has(sight)
+    result.appeared.has(sight) == (turn.sights.has(sight) and not was_in_view)
+  }
+
+  // The player's own deed is always reported. It's new exactly once, and it's set beside the same
+  // action's last outcome just when the two differ.
+  claim result.deed?.deed == turn.deed
+  claim if result.deed is some(told) {
+    last = (old @memory.outcomes).get(action)
+    told.is_new == not (old @memory.done).has(told.deed)
+      and (if last == told.deed { told.last_time is none } else { told.last_time == last })
+  }
+
+  claim every deed: Deed {
+    @memory.done.has(deed) == (turn.deed == deed or (old @memory.done).has(deed))
+  }
+
+  // This deed becomes "last time" for its own action, and for no other.
+  claim every other: Action {
+    if other == action and turn.deed is not none {
+      @memory.outcomes.get(other) == turn.deed
+    } else {
+      @memory.outcomes.get(other) == (old @memory.outcomes).get(other)
+    }
+  }
+
+  // A secret is announced in the minute that it becomes known, and a room on the first visit.
+  claim every secret: Secret {
+    result.learned.has(secret) == (@memory.knows(secret) and not (old @memory).knows(secret))
+  }
+
+  claim result.is_new_room == not (old @memory.visited).has(turn.hour.room)
+  claim every room: Room {
+    @memory.visited.has(room) == (room == turn.hour.room or (old @memory.visited).has(room))
+  }
+
   spot = Spot { minute: turn.hour.minute, room: turn.hour.room }
   has_entered = @stay.room != spot.room
   if has_entered { @stay = Stay {} }
