@@ -96,6 +96,21 @@ pub fn Narrator.witness(edit self, action: Action, turn: Turn) -> Report {
 
   claim @stay.room == turn.hour.room
 
+  // It counts as heard of for just as long as it lasts, so one that ends and begins again is news.
+  claim every sight: Sight {
+    is_in_view = turn.sights.has(sight)
+    if last_view(old @memory, turn) is some(last) {
+      @stay.changes.gained.has(sight) == (is_in_view and not last.has(sight))
+        and @stay.changes.missing.has(sight) == (last.has(sight) and not is_in_view)
+    } else {
+      is_ongoing = sight is :guest(_) | :prop(_) and old @stay.room == turn.hour.room
+      @stay.changes.gained.has(sight)
+          == (is_ongoing and is_in_view and (old @stay.changes.gained).has(sight))
+        and @stay.changes.missing.has(sight)
+          == (is_ongoing and not is_in_view and (old @stay.changes.missing).has(sight))
+    }
+  }
+
   // A sight is new exactly once, and is never forgotten.
   claim every sight: Sight {
     result.new.has(sight) == (turn.sights.has(sight) and not (old @memory.seen).has(sight))
