@@ -3,7 +3,7 @@ import ./actions { Action, Refusal, attempt }
 import ./hour { Hour, Secret }
 import ./house { Room }
 import ./minutes { Minute }
-import ./narrator { Narrator, Report }
+import ./narrator { Narrator, Report, Spot }
 import ./turns { Turn, opening_sights, take_turn }
 
 // An action, and the room that it was begun in. A loop has one for each minute.
@@ -39,9 +39,28 @@ pub fn Game.loop_number(self) -> Int { @earlier_loops.size + 1 }
 pub fn Game.wake(edit self) -> Report {
   claim @hour == Hour {}
   claim every sight in old @narrator.memory.seen { @narrator.memory.seen.has(sight) }
+
+  // No secret is lost in sleep, and none is gained.
   claim every secret: Secret {
-    if (old @narrator.memory).knows(secret) { @narrator.memory.knows(secret) }
+    @narrator.memory.knows(secret) == (old @narrator.memory).knows(secret)
   }
+
+  // Every "last time" is kept, but for the view on waking, which is seen afresh.
+  claim every spot: Spot {
+    if spot.minute == 0 and spot.room is :kitchen {
+      @narrator.memory.views.get(spot) == opening_sights()
+    } else {
+      @narrator.memory.views.get(spot) == (old @narrator.memory.views).get(spot)
+    }
+  }
+
+  claim @narrator.memory.outcomes == old @narrator.memory.outcomes
+  claim @narrator.memory.done == old @narrator.memory.done
+  claim every room in old @narrator.memory.visited { @narrator.memory.visited.has(room) }
+
+  // The report is on the waking, and nothing carries over from the room where the last loop ended.
+  claim result.spot == Spot { minute: 0, room: :kitchen } and result.has_entered
+  claim result.sights == opening_sights() and result.deed is none
 
   claim if (old @steps).is_empty() {
     @earlier_loops == old @earlier_loops
