@@ -30,6 +30,32 @@ fn next_hour(hour: Hour, action: Action) -> Hour? {
   turn.hour
 }
 
+// Where some steps lead, and the report on each.
+spec data Telling { hour: Hour, narrator: Narrator, reports: List<Report> }
+
+// Plays each step in turn, and shows the narrator just that minute. Returns none if one can't be
+// played.
+spec fn telling(hour: Hour, narrator: Narrator, steps: [Step]) -> Telling? {
+  last = steps.last() else return Telling { hour, narrator, reports: [] }
+  before = try telling(hour, narrator, steps[..steps.size - 1])
+  minute = try told_minute(before.hour, before.narrator, last.action)
+  Telling {
+    hour: minute.hour,
+    narrator: minute.narrator,
+    reports: before.reports + [minute.report],
+  }
+}
+
+data ToldMinute { hour: Hour, narrator: Narrator, report: Report }
+
+// For claims, which can't call `witness` themselves, since it edits the narrator.
+fn told_minute(hour: Hour, narrator: Narrator, action: Action) -> ToldMinute? {
+  turn = take_turn(hour, action) catch _ { return none }
+  var after = copy narrator
+  report = after.witness(action, turn)
+  ToldMinute { hour: turn.hour, narrator: after, report }
+}
+
 pub fn Game.new() -> Game { Game { narrator: Narrator() } }
 
 // Counts from 1.
@@ -94,6 +120,14 @@ pub fn Game.act(edit self, action: Action) -> Report {
 
   claim @earlier_loops == old @earlier_loops
 
+  // The narrator is shown the minute that was played, once, and the result is its report.
+  claim if succeeds {
+    told_minute(old @hour, old @narrator, action) is some(minute)
+      and minute.hour == @hour
+      and identical(minute.narrator, @narrator)
+      and identical(minute.report, result)
+  }
+
   if @refusal(action) is some(refusal) { fail refusal }
   turn = take_turn(@hour, action)
   @steps.push(Step { room: @hour.room, action })
@@ -131,8 +165,30 @@ pub fn Game.replay(edit self, script: [Step], end: Minute) -> Replay {
     }
   }
 
+  // Each step that it takes has its report, in order, just as if the player had typed it.
+  claim if succeeds {
+    telling(old @hour, old @narrator, script[old @hour.minute..@hour.minute]) is some(told)
+      and identical(told.narrator, @narrator)
+      and identical(told.reports, result.reports)
+  }
+
+  claim if succeeds {
+    result.reports.size == @hour.minute - old @hour.minute
+      and every index, report in result.reports {
+        report.spot.minute == old @hour.minute + index + 1
+      }
+  }
+
+  claim @earlier_loops == old @earlier_loops
+
   var reports = List<Report>()
   while @hour.minute < end {
+    invariant telling(old @hour, old @narrator, script[old @hour.minute..@hour.minute])
+        is some(told)
+      and told.hour == @hour
+      and identical(told.narrator, @narrator)
+      and identical(told.reports, reports)
+
     step = script[@hour.minute]
     if @obstacle(step) is some(obstacle) { return Replay { reports, obstacle } }
     reports.push(@act(step.action))
