@@ -85,6 +85,26 @@ pub fn Action.needed_secret(self) -> Secret? {
 pub fn attempt(hour: Hour, action: Action) -> Deed? {
   claim if hour.is_over() { fails }
 
+  // Until four, the caterer can always wait, go next door, and talk to whoever is in the room.
+  claim if hour.minute < 60 {
+    match action {
+      :wait => succeeds
+      :go(room) => succeeds == (hour.room.distance(room) == 1)
+      :talk(guest) => succeeds == (hour.place_of(guest) == hour.room)
+      else => true
+    }
+  }
+
+  // Nothing is done to a guest who's elsewhere, or with an item that isn't carried.
+  claim if succeeds and action is :give(_, guest) | :tell(guest, _) {
+    hour.place_of(guest) == hour.room
+  }
+
+  claim if succeeds and action is :give(item, _) | :use(item) { hour.is_carrying(item) }
+
+  // Every other action has an outcome for the narrator to tell.
+  claim if succeeds { (result is none) == (action is :wait | :go(_)) }
+
   if hour.is_over() { fail Refusal.hour_is_over }
   if action is :give(_, guest) | :talk(guest) | :tell(guest, _) and not hour.is_here(guest) {
     fail Refusal.guest_absent(guest)

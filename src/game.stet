@@ -4,7 +4,7 @@ import ./hour { Hour, Secret }
 import ./house { Room }
 import ./minutes { Minute }
 import ./narrator { Narrator, Report, Spot }
-import ./turns { Turn, opening_sights, take_turn }
+import ./turns { Sight, Turn, opening_sights, take_turn }
 
 // An action, and the room that it was begun in. A loop has one for each minute.
 pub data Step { room: Room, action: Action }
@@ -30,14 +30,28 @@ fn next_hour(hour: Hour, action: Action) -> Hour? {
   turn.hour
 }
 
+// Whether the caterer has seen a scene that gives away whatever secret the action relies on.
+spec fn has_grounds(seen: Set<Sight>, action: Action) -> Bool {
+  match action {
+    :tell(_, secret) => has_witnessed(seen, secret)
+    :get(:ring) => has_witnessed(seen, :ring)
+    else => true
+  }
+}
+
+spec fn has_witnessed(seen: Set<Sight>, secret: Secret) -> Bool {
+  any sight in seen { sight is :scene(scene) and scene.reveals == secret }
+}
+
 // Where some steps lead, and the report on each.
 spec data Telling { hour: Hour, narrator: Narrator, reports: List<Report> }
 
-// Plays each step in turn, and shows the narrator just that minute. Returns none if one can't be
-// played.
+// Plays each step in turn, and shows the narrator just that minute. Returns none if one is
+// impossible, or relies on a secret that hadn't been witnessed by then.
 spec fn telling(hour: Hour, narrator: Narrator, steps: [Step]) -> Telling? {
   last = steps.last() else return Telling { hour, narrator, reports: [] }
   before = try telling(hour, narrator, steps[..steps.size - 1])
+  if not has_grounds(before.narrator.memory.seen, last.action) { return none }
   minute = try told_minute(before.hour, before.narrator, last.action)
   Telling {
     hour: minute.hour,
@@ -56,7 +70,11 @@ fn told_minute(hour: Hour, narrator: Narrator, action: Action) -> ToldMinute? {
   ToldMinute { hour: turn.hour, narrator: after, report }
 }
 
-pub fn Game.new() -> Game { Game { narrator: Narrator() } }
+pub fn Game.new() -> Game {
+  claim result.narrator.memory.seen.is_empty()
+
+  Game { narrator: Narrator() }
+}
 
 // Counts from 1.
 pub fn Game.loop_number(self) -> Int { @earlier_loops.size + 1 }
@@ -102,6 +120,9 @@ pub fn Game.wake(edit self) -> Report {
 
 // Returns none if the action is possible.
 pub fn Game.refusal(self, action: Action) -> Refusal? {
+  claim (result is none)
+    == (has_grounds(@narrator.memory.seen, action) and attempt(@hour, action) returns _)
+
   if action.needed_secret() is some(secret) and not @narrator.memory.knows(secret) {
     return :unknown_secret
   }
@@ -114,6 +135,10 @@ pub fn Game.refusal(self, action: Action) -> Refusal? {
 pub fn Game.act(edit self, action: Action) -> Report {
   claim fails == ((old self).refusal(action) is not none)
   claim if fails { identical(self, old self) }
+
+  // A secret has to be witnessed before it's used.
+  claim if succeeds { has_grounds(old @narrator.memory.seen, action) }
+
   claim if succeeds {
     @steps == old @steps + [Step { room: old @hour.room, action }]
   }
