@@ -20,6 +20,10 @@ pub type Game {
   // The hour depends on this loop's actions and on nothing else.
   claim hour_after(@steps) == @hour
 
+  // Every loop could be lived again from three o'clock, with what's known now.
+  claim can_be_relived(@steps, @narrator.memory.seen)
+  claim every script in @earlier_loops { can_be_relived(script, @narrator.memory.seen) }
+
 spec fn hour_after(steps: [Step]) -> Hour? {
   last = steps.last() else return Hour {}
   next_hour(try hour_after(steps[..steps.size - 1]), last.action)
@@ -28,6 +32,15 @@ spec fn hour_after(steps: [Step]) -> Hour? {
 fn next_hour(hour: Hour, action: Action) -> Hour? {
   turn = take_turn(hour, action) catch _ { return none }
   turn.hour
+}
+
+spec fn can_be_relived(steps: [Step], seen: Set<Sight>) -> Bool {
+  every minute, step in steps {
+    hour_after(steps[..minute]) is some(hour)
+      and step.room == hour.room
+      and next_hour(hour, step.action) is not none
+      and has_grounds(seen, step.action)
+  }
 }
 
 // Whether the caterer has seen a scene that gives away whatever secret the action relies on.
@@ -188,6 +201,11 @@ pub fn Game.replay(edit self, script: [Step], end: Minute) -> Replay {
       step = script[@hour.minute]
       result.obstacle is not none and (step.room != @hour.room or @refusal(step.action) is not none)
     }
+  }
+
+  // One that begins at three is never stopped, nor is one that has only been paused.
+  claim if (old @earlier_loops).has(script) and old @steps == script[..old @hour.minute] {
+    @hour.minute == end
   }
 
   // Each step that it takes has its report, in order, just as if the player had typed it.
