@@ -101,17 +101,51 @@ fn Session.act(edit self, action: Action) -> Report {
 }
 
 fn Session.walk(edit self, goal: Room) {
+  // A walk takes a minute for each room, and only the gong cuts it short.
+  claim fails == (old @game.hour.room == goal or old @game.hour.minute == 60)
+  claim if fails { identical(@game, old @game) }
+  claim if succeeds {
+    @game.hour.minute == min(old @game.hour.minute + (old @game.hour.room).distance(goal), 60)
+      and (@game.hour.room == goal or @game.hour.minute == 60)
+  }
+
   if @game.hour.room == goal {
     fail Objection { message: "You're {goal.as_place()} already." }
   }
 
   while @game.hour.room != goal {
+    invariant @game.hour.minute + @game.hour.room.distance(goal)
+      == old @game.hour.minute + (old @game.hour.room).distance(goal)
+    invariant if old @game.hour.minute == 60 {
+      identical(@game, old @game)
+    } else {
+      @game.hour.minute < 60
+    }
+
     _ = @act(:go(@game.hour.room.toward(goal)))
     if @game.hour.is_over() { return }
   }
 }
 
+// The minute that a span asks for. A wait for news may end sooner.
+spec fn asked_end(span: Span, now: Minute, news_limit: Int) -> Int {
+  match span {
+    :until_news => min(now + news_limit, 60)
+    :minutes(count) => min(now + count, 60)
+    :until(end) => end
+  }
+}
+
 fn Session.wait(edit self, span: Span) {
+  claim fails
+    == (old @game.hour.minute == 60 or (span is :until(end) and end <= old @game.hour.minute))
+  claim if fails { identical(@game, old @game) }
+  claim if succeeds {
+    asked = asked_end(span, old @game.hour.minute, 10)
+    @game.hour.minute == asked
+      or (span is :until_news and old @game.hour.minute < @game.hour.minute < asked)
+  }
+
   end = @end_of(span, patience)
   lines_before = @page.lines.size
   while @game.hour.minute < end {
@@ -123,6 +157,14 @@ fn Session.wait(edit self, span: Span) {
 }
 
 fn Session.follow(edit self, guest: Guest, span: Span) {
+  // Once it has begun, it's never refused, wherever the guest leads.
+  claim if fails { identical(@game, old @game) }
+  claim if succeeds {
+    asked = asked_end(span, old @game.hour.minute, 60)
+    @game.hour.minute == asked
+      or (span is :until_news and old @game.hour.minute < @game.hour.minute < asked)
+  }
+
   end = @end_of(span, four_o_clock)
   has_just_left =
     @game.narrator.stay.sights.any(sight => sight is :leaving(who, _) and who == guest)
@@ -160,6 +202,25 @@ fn Session.earlier_loop(self, chosen: Int?) -> Int {
 }
 
 fn Session.repeat(edit self, loop_number: Int, chosen_end: Minute?) {
+  require 1 <= loop_number <= @game.earlier_loops.size
+
+  // It takes the chosen loop's steps until the chosen moment, or the end of that loop, or a step
+  // that's impossible.
+  claim if fails { identical(@game, old @game) }
+  claim fails
+    == (min(chosen_end else 60, (old @game.earlier_loops)[loop_number - 1].size)
+      <= old @game.hour.minute)
+  claim if succeeds {
+    chosen = (old @game.earlier_loops)[loop_number - 1]
+    asked = min(chosen_end else 60, chosen.size)
+    reached = @game.hour.minute
+    old @game.hour.minute <= reached <= asked
+      and @game.steps == old @game.steps + chosen[old @game.hour.minute..reached]
+      and (reached == asked
+        or chosen[reached].room != @game.hour.room
+        or @game.refusal(chosen[reached].action) is not none)
+  }
+
   script = @game.earlier_loops[loop_number - 1]
   end = @end_of(:until(chosen_end else four_o_clock), 0)
   given_up = "You gave up on loop {loop_number} at {clock_time(script.size)}."

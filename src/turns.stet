@@ -82,6 +82,15 @@ pub data Turn { hour: Hour, deed: Deed?, sights: List<Sight> }
 pub fn take_turn(before: Hour, action: Action) -> Turn {
   claim if succeeds { result.hour.minute == before.minute + 1 }
 
+  // Only a walk or the gong moves the caterer.
+  claim if succeeds {
+    result.hour.room == match action {
+      _ if result.hour.minute == 60 => Room.ballroom
+      :go(room) => room
+      else => before.room
+    }
+  }
+
   deed = attempt(before, action)
   var hour = copy before
   if action is :go(room) { hour.room = room }
