@@ -24,7 +24,7 @@ pub type Game {
   claim can_be_relived(@steps, @narrator.memory.seen)
   claim every script in @earlier_loops { can_be_relived(script, @narrator.memory.seen) }
 
-spec fn hour_after(steps: [Step]) -> Hour? {
+pub spec fn hour_after(steps: [Step]) -> Hour? {
   last = steps.last() else return Hour {}
   next_hour(try hour_after(steps[..steps.size - 1]), last.action)
 }

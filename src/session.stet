@@ -2,9 +2,9 @@
 import ./actions { Action, Refusal }
 import ./commands { Command, Confusion, Span }
 import ./endings { fall, fates }
-import ./game { Game }
+import ./game { Game, hour_after }
 import ./hints { hint }
-import ./hour { Guest }
+import ./hour { Guest, Hour }
 import ./house { Room }
 import ./looking
 import ./minutes { Minute, clock_time, four_o_clock }
@@ -38,6 +38,14 @@ pub fn Session.begin(edit self) -> Page {
 }
 
 pub fn Session.respond(edit self, line: Str) -> Page {
+  // A line that's misread or refused costs nothing, and any other costs only what it asks for.
+  claim if commands.parse(line) returns command {
+    (old @has_quit or not @has_quit or command is :quit)
+      and (identical(@game, old @game) or costs_what_it_asks(command, old @game, @game))
+  } else {
+    identical(@game, old @game) and @has_quit == old @has_quit
+  }
+
   if line.is_blank() { return Page {} }
   @page.blank()
   @obey(commands.parse(line)) catch problem {
@@ -62,7 +70,61 @@ fn Session.finish_page(edit self) -> Page {
   replace(edit @page, Page {})
 }
 
+// The furthest into the hour that a command asks to go.
+spec fn furthest_minute(command: Command, hour: Hour) -> Int {
+  match command {
+    :act(_) | :head(_) => hour.minute + 1
+    :walk(goal) => hour.minute + hour.room.distance(goal)
+    :wait(span) => asked_end(span, hour.minute, 10)
+    :follow(_, span) => asked_end(span, hour.minute, 60)
+    :repeat(_, end) => end else 60
+    else => hour.minute
+  }
+}
+
+// The minute that a span asks for. A wait for news may end sooner.
+spec fn asked_end(span: Span, now: Minute, news_limit: Int) -> Int {
+  match span {
+    :until_news => min(now + news_limit, 60)
+    :minutes(count) => min(now + count, 60)
+    :until(end) => end
+  }
+}
+
+// Whether a command has cost no more of the hour than it asked for.
+spec fn costs_what_it_asks(command: Command, before: Game, after: Game) -> Bool {
+  if command is :reset {
+    return after.hour == Hour {} and after.earlier_loops == before.earlier_loops + [before.steps]
+  }
+
+  if command is not :act(_) | :head(_) | :walk(_) | :wait(_) | :follow(_, _) | :repeat(_, _) {
+    return identical(after, before)
+  }
+
+  furthest = furthest_minute(command, before.hour)
+  if after.earlier_loops == before.earlier_loops {
+    return before.steps.is_prefix_of(after.steps)
+      and after.hour.minute <= furthest
+      and (after.hour.minute < 60 or fall(after.hour) is none)
+  }
+
+  // An hour that isn't given up is lost only by running to four, and the tower falling.
+  furthest >= 60
+    and after.earlier_loops.last() is some(ended)
+    and after.earlier_loops == before.earlier_loops + [ended]
+    and hour_after(ended) is some(ending)
+    and ending.minute == 60
+    and fall(ending) is not none
+}
+
 fn Session.obey(edit self, command: Command) {
+  claim @has_quit == (old @has_quit or command is :quit)
+  claim if fails {
+    identical(@game, old @game)
+  } else {
+    costs_what_it_asks(command, old @game, @game)
+  }
+
   was_over = @game.hour.is_over()
   match command {
     :act(action) => _ = @act(action)
@@ -127,15 +189,6 @@ fn Session.walk(edit self, goal: Room) {
   }
 }
 
-// The minute that a span asks for. A wait for news may end sooner.
-spec fn asked_end(span: Span, now: Minute, news_limit: Int) -> Int {
-  match span {
-    :until_news => min(now + news_limit, 60)
-    :minutes(count) => min(now + count, 60)
-    :until(end) => end
-  }
-}
-
 fn Session.wait(edit self, span: Span) {
   claim fails
     == (old @game.hour.minute == 60 or (span is :until(end) and end <= old @game.hour.minute))
@@ -158,6 +211,7 @@ fn Session.wait(edit self, span: Span) {
 
 fn Session.follow(edit self, guest: Guest, span: Span) {
   // Once it has begun, it's never refused, wherever the guest leads.
+  claim if old @game.hour.minute == 60 { fails }
   claim if fails { identical(@game, old @game) }
   claim if succeeds {
     asked = asked_end(span, old @game.hour.minute, 60)
@@ -253,6 +307,15 @@ fn Session.reset(edit self) {
 }
 
 fn Session.end_loop(edit self) {
+  require @game.hour.is_over()
+
+  // A fall resets the hour by itself. If the tower stands, the game waits.
+  claim if fall(old @game.hour) is none {
+    identical(@game, old @game)
+  } else {
+    @game.hour == Hour {} and @game.earlier_loops == old @game.earlier_loops + [old @game.steps]
+  }
+
   @page.blank()
   if fall(@game.hour) is not none {
     @wake()
