@@ -125,6 +125,9 @@ pub fn Game.wake(edit self) -> Report {
     @earlier_loops == old @earlier_loops + [old @steps]
   }
 
+  // No scene plays at three, so the waking gives no secret away.
+  prove every sight in opening_sights() { sight is not :scene(_) }
+
   if not @steps.is_empty() { @earlier_loops.push(replace(edit @steps, [])) }
   @hour = Hour {}
   @narrator.begin_loop()

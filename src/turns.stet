@@ -77,6 +77,19 @@ pub table left_by_deed(deed: Deed) -> Prop? {
 
 pub data Turn { hour: Hour, deed: Deed?, sights: List<Sight> }
 
+// Only Admiral can hide, and only under the table.
+spec fn is_in_view(sight: Sight, before: Hour, hour: Hour, played: [Scene]) -> Bool {
+  match sight {
+    :guest(:admiral) if hour.dog is :under_table => false
+    :guest(guest) => hour.place_of(guest) == hour.room
+    :leaving(guest, to) =>
+      before.place_of(guest) == hour.room and hour.place_of(guest) == to and to != hour.room
+    :scene(scene) => played.has(scene) and scene.room == hour.room
+    :prop(prop) => prop.place(hour) == hour.room
+    :fall(_) | :tower_stands | :fate(_) => false
+  }
+}
+
 // The caterer acts first, then the guests walk, and then scenes play. Fails with a Refusal if the
 // action is impossible.
 pub fn take_turn(before: Hour, action: Action) -> Turn {
@@ -88,6 +101,22 @@ pub fn take_turn(before: Hour, action: Action) -> Turn {
       _ if result.hour.minute == 60 => Room.ballroom
       :go(room) => room
       else => before.room
+    }
+  }
+
+  // Before four, the caterer sees all that's in the room, and nothing else.
+  claim if succeeds and result.hour.minute < 60 {
+    last play_scenes returned played and every sight: Sight {
+      result.sights.has(sight) == is_in_view(sight, before, result.hour, played)
+    }
+  }
+
+  // At four, the caterer sees what becomes of the tower.
+  claim if succeeds and result.hour.minute == 60 {
+    if fall(result.hour) is some(cause) {
+      result.sights == [:fall(cause)]
+    } else {
+      result.sights.has(:tower_stands)
     }
   }
 
@@ -115,8 +144,17 @@ pub fn step_after(hour: Hour, guest: Guest) -> Action {
 pub fn opening_sights() -> List<Sight> { view(Hour {}, Hour {}, []) }
 
 fn view(before: Hour, hour: Hour, scenes: [Scene]) -> List<Sight> {
+  claim every sight: Sight { result.has(sight) == is_in_view(sight, before, hour, scenes) }
+
   var sights = List<Sight>()
-  for guest in Guest.all {
+  for at, guest in Guest.all {
+    invariant every sight: Sight {
+      sights.has(sight)
+        == (is_in_view(sight, before, hour, scenes)
+          and sight is :guest(who) | :leaving(who, _)
+          and Int(who) < at)
+    }
+
     is_hidden = guest is :admiral and hour.dog is :under_table
     if hour.is_here(guest) {
       if not is_hidden { sights.push(:guest(guest)) }
@@ -125,11 +163,21 @@ fn view(before: Hour, hour: Hour, scenes: [Scene]) -> List<Sight> {
     }
   }
 
-  for scene in scenes {
+  for at, scene in scenes {
+    invariant every sight: Sight {
+      sights.has(sight) == (is_in_view(sight, before, hour, scenes[..at]) and sight is not :prop(_))
+    }
+
     if scene.room == hour.room { sights.push(:scene(scene)) }
   }
 
-  for prop in Prop.all {
+  for at, prop in Prop.all {
+    invariant every sight: Sight {
+      sights.has(sight)
+        == (is_in_view(sight, before, hour, scenes)
+          and not (sight is :prop(later) and Int(later) >= at))
+    }
+
     if prop.place(hour) == hour.room { sights.push(:prop(prop)) }
   }
 
