@@ -4,13 +4,16 @@ import random
 import ./actions { Action, Deed }
 import ./fairness { every_action }
 import ./game { Game }
+import ./hour { Hour, Secret }
 import ./narrator { Report, Spot }
 import ./page { Page }
 import ./prose { narrate }
+import ./scenes { Scene }
 import ./story/deed_words { deed_words }
+import ./story/secret_words { secret_words }
 import ./story/sight_words { sight_words }
-import ./story/words { Words }
-import ./turns { Prop, Sight, opening_sights, take_turn }
+import ./story/words { Words, listed }
+import ./turns { Prop, Sight, Turn, opening_sights, take_turn }
 
 // A caterer who mostly does what they did last loop, so that loops often share a spot.
 fn choose(game: Game, edit rng: random.Rng) -> Action {
@@ -83,47 +86,89 @@ fn has_sentence(text: Str, subject: Str, endings: [Text]) -> Bool {
   })
 }
 
-data Entry { spot: Spot, sights: List<Sight>, deed: Deed?, differences: List<Sight> }
+// One minute that was lived. The waking counts as a wait.
+pub data Entry {
+  spot: Spot,
+  action: Action,
+  deed: Deed?,
+  sights: List<Sight>,
+  differences: List<Sight>,
+}
+
+pub fn waking() -> Turn { Turn { hour: Hour {}, deed: none, sights: opening_sights() } }
+
+pub fn next_entry(diary: [Entry], action: Action, turn: Turn) -> Entry {
+  spot = Spot { minute: turn.hour.minute, room: turn.hour.room }
+  Entry {
+    spot,
+    action,
+    deed: turn.deed,
+    sights: turn.sights,
+    differences: differences(diary, spot, turn.sights),
+  }
+}
+
+// Returns none if the caterer has just walked in, or woken.
+fn minute_before(diary: [Entry], spot: Spot) -> Entry? {
+  previous = try diary.last()
+  if spot.minute > 0 and previous.spot.room == spot.room { previous } else { none }
+}
 
 fn differences(diary: [Entry], spot: Spot, sights: [Sight]) -> List<Sight> {
   last = diary.last_where(entry => entry.spot == spot) else {
     // With nothing to compare, a difference stands for as long as the room stays as it was.
-    previous = diary[diary.size - 1]
+    previous = minute_before(diary, spot) else return []
     return previous.differences.filter(sight => {
-      previous.spot.room == spot.room
-        and sight.is_lasting()
-        and previous.sights.has(sight) == sights.has(sight)
+      sight.is_lasting() and previous.sights.has(sight) == sights.has(sight)
     })
   }
 
   (last.sights + sights).filter(sight => last.sights.has(sight) != sights.has(sight))
 }
 
-fn check_minute(diary: [Entry], now: Entry, text: Str) {
-  previous = diary[diary.size - 1]
-  news = now.differences.filter(sight => {
-    previous.spot.room != now.spot.room
-      or not previous.differences.has(sight)
-      or previous.sights.has(sight) != now.sights.has(sight)
+// The differences that the player hasn't heard of during this stay in the room.
+fn news(diary: [Entry], now: Entry) -> List<Sight> {
+  previous = minute_before(diary, now.spot) else return now.differences
+  now.differences.filter(sight => {
+    not previous.differences.has(sight) or previous.sights.has(sight) != now.sights.has(sight)
   })
+}
 
-  (_, marked) = text.cut('*')
-  for sight in news { expect mentions(marked else "", sight) }
-  if not news.is_empty() {
-    expect text.contains("last time") or text.contains("no sign this time")
-  }
+// How the same action last turned out, if that was different.
+fn other_outcome(diary: [Entry], now: Entry) -> Deed? {
+  last = try diary.last_where(entry => entry.action == now.action)
+  if last.deed == now.deed { none } else { last.deed }
+}
 
-  if news.is_empty() and now.deed is none { expect marked is none }
+pub fn has_seen(diary: [Entry], sight: Sight) -> Bool {
+  diary.any(entry => entry.sights.has(sight))
+}
 
+pub fn has_learned(diary: [Entry], secret: Secret) -> Bool {
+  Scene.all.any(scene => scene.reveals == secret and has_seen(diary, :scene(scene)))
+}
+
+// Whether there's nothing to tell.
+pub fn is_quiet(diary: [Entry], now: Entry) -> Bool {
+  previous = minute_before(diary, now.spot) else return false
+  now.deed is none
+    and news(diary, now).is_empty()
+    and now.sights.all(sight => previous.sights.has(sight))
+}
+
+pub fn check_minute(diary: [Entry], now: Entry, text: Str) {
+  expect text.is_empty() == is_quiet(diary, now)
+  check_differences(diary, now, text)
+
+  previous = minute_before(diary, now.spot)
   for sight in now.sights {
-    was_in_view = previous.spot.room == now.spot.room and previous.sights.has(sight)
+    was_in_view = previous is some(entry) and entry.sights.has(sight)
     expect was_in_view or tells(text, sight, now.deed, now.sights)
   }
 
   for sight in now.sights.filter(each => each.is_story()) {
-    is_new = not diary.any(entry => entry.sights.has(sight))
     expect mentions(text, sight)
-    expect text.contains(flattened(sight_words(sight).full)) == is_new
+    expect text.contains(flattened(sight_words(sight).full)) == not has_seen(diary, sight)
   }
 
   if now.deed is some(deed) {
@@ -131,24 +176,62 @@ fn check_minute(diary: [Entry], now: Entry, text: Str) {
     expect text.contains(flattened(deed_words(deed).full)) == is_new
     expect is_new or text.contains(flattened(deed_words(deed).phrase))
   }
+
+  for secret in Secret.all {
+    is_learned = now.sights.any(sight => sight.reveals(secret)) and not has_learned(diary, secret)
+    expect text.contains(flattened("[A secret: {secret_words(secret)}]")) == is_learned
+  }
+}
+
+// Each difference is marked and is told the right way around, and nothing else is recalled.
+fn check_differences(diary: [Entry], now: Entry, text: Str) {
+  gained = news(diary, now).filter(sight => now.sights.has(sight))
+  missing = news(diary, now).filter(sight => not now.sights.has(sight))
+  (_, marked) = text.cut('*')
+  for sight in gained + missing { expect mentions(marked else "", sight) }
+
+  var recalled = List<Text>()
+  if other_outcome(diary, now) is some(last) {
+    expect text[4..].starts_with(" * ")
+    recalled.push(deed_words(last).phrase)
+  } else if gained.is_empty() and missing.is_empty() {
+    expect marked is none
+  }
+
+  var absent = List<Text>()
+  has_new_event = gained.any(sight => sight.is_story())
+  if gained.is_empty() and not missing.is_empty() {
+    absent.push(listed(missing.map(sight => sight_words(sight).phrase), "or"))
+  } else if not missing.is_empty() {
+    phrases = missing.map(sight => {
+      "{sight_words(sight).phrase}{if sight is :guest(_) { " was here" } else { "" }}"
+    })
+
+    recalled.push(phrases.join("; "))
+  } else if has_new_event {
+    recalled.push("nothing of the kind")
+  }
+
+  expect sentences_after("(last time: ", text) == recalled.map(phrase => flattened(phrase))
+  expect sentences_after("* no sign this time of ", text) == absent.map(phrase => flattened(phrase))
+  expect text.contains("not so last time")
+    == (not gained.is_empty() and missing.is_empty() and not has_new_event)
+}
+
+// The rest of each sentence that begins with the opening.
+fn sentences_after(opening: Str, text: Str) -> List<Text> {
+  text.split_text(opening).list()[1..].map(rest => Text(rest.cut('.').0))
 }
 
 test "every difference is printed, and only what's new is printed in full" (seed: u64) {
   var rng = random.new(seed), game = Game(), diary = List<Entry>()
   for _ in 0..6 {
-    waking = game.wake()
-    diary.push(Entry { spot: waking.spot, sights: opening_sights(), deed: none, differences: [] })
+    woken = next_entry(diary, :wait, waking())
+    check_minute(diary, woken, printed(game.wake()))
+    diary.push(woken)
     while not game.hour.is_over() {
       action = choose(game, edit rng)
-      turn = take_turn(game.hour, action)
-      spot = Spot { minute: turn.hour.minute, room: turn.hour.room }
-      entry = Entry {
-        spot,
-        sights: turn.sights,
-        deed: turn.deed,
-        differences: differences(diary, spot, turn.sights),
-      }
-
+      entry = next_entry(diary, action, take_turn(game.hour, action))
       check_minute(diary, entry, printed(game.act(action)))
       diary.push(entry)
     }
