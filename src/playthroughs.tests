@@ -27,7 +27,7 @@ fn choose(game: Game, edit rng: random.Rng) -> Action {
   possible[rng.below(possible.size)]
 }
 
-fn flattened(text: Str) -> Text { text.lower_ascii().words().list().join(" ") }
+pub fn flattened(text: Str) -> Text { text.lower_ascii().words().list().join(" ") }
 
 pub fn printed(report: Report) -> Text {
   var page = Page {}

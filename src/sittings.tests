@@ -1,0 +1,322 @@
+// Types commands at random, and holds each whole reply against a plain model of the game. The model
+// shares the rules of a single minute with the game, and none of its loops, memory or commands.
+import random
+import ./actions { Action, Refusal }
+import ./commands { Command, Span }
+import ./endings { Fate }
+import ./fairness { every_action }
+import ./game { Step }
+import ./hour { Guest, Hour }
+import ./house { Direction, Room }
+import ./minutes { Minute, clock_time, parse_time }
+import ./page { Page }
+import ./playthroughs {
+  Entry, check_minute, flattened, has_learned, has_seen, is_quiet, next_entry, waking,
+}
+import ./session { Session }
+import ./story/frame
+import ./story/refusal_words { refusal_words }
+import ./story/step_words { action_words }
+import ./turns { Turn, take_turn }
+
+data Model {
+  hour: Hour = Hour {},
+  steps: List<Step> = [],
+  loops: List<List<Step>> = [],
+  diary: List<Entry> = [],
+  remarks: List<Text> = [],  // what the present reply should say, besides the story
+}
+
+fn Model.refusal(self, action: Action) -> Refusal? {
+  if action is :tell(_, secret) and not has_learned(@diary, secret) { return :unknown_secret }
+  if action is :get(:ring) and not has_learned(@diary, :ring) { return :unknown_secret }
+  _ = take_turn(@hour, action) catch refusal { return refusal }
+  none
+}
+
+fn Model.live(edit self, action: Action, turn: Turn) {
+  @hour = turn.hour
+  @diary.push(next_entry(@diary, action, turn))
+}
+
+// Returns false if the action is refused.
+fn Model.act(edit self, action: Action) -> Bool {
+  if @refusal(action) is some(refusal) {
+    @remarks.push(refusal_words(refusal))
+    return false
+  }
+
+  @steps.push(Step { room: @hour.room, action })
+  @live(action, take_turn(@hour, action))
+  true
+}
+
+fn Model.now(self) -> Entry { @diary[@diary.size - 1] }
+fn Model.past(self) -> [Entry] { @diary[..@diary.size - 1] }
+
+fn Model.walk(edit self, goal: Room) {
+  if @hour.room == goal { @remarks.push("You're {goal.as_place()} already.") }
+  while @hour.room != goal and @act(:go(@hour.room.toward(goal))) and @hour.minute < 60 {}
+}
+
+// Returns none if the span has no minutes left in it.
+fn Model.end_of(edit self, span: Span, news_limit: Int) -> Int? {
+  end = match span {
+    :until_news => @hour.minute + news_limit
+    :minutes(count) => @hour.minute + count
+    :until(minute) => minute
+  }
+
+  if @hour.minute == 60 {
+    @remarks.push("The hour is over. You can RESET or QUIT.")
+  } else if end <= @hour.minute {
+    @remarks.push("It's {clock_time(@hour.minute)} already. The only way back is to RESET.")
+  } else {
+    return min(end, 60)
+  }
+
+  none
+}
+
+fn Model.wait(edit self, span: Span) {
+  end = @end_of(span, 10) else return
+  var has_news = false
+  while @hour.minute < end and not (has_news and span is :until_news) {
+    expect @act(:wait)
+    if not is_quiet(@past(), @now()) { has_news = true }
+  }
+
+  if not has_news { @remarks.push("Time passes, and nothing else does.") }
+}
+
+fn Model.follow(edit self, guest: Guest, span: Span) {
+  end = @end_of(span, 60) else return
+  has_just_left = Room.all.any(room => @now().sights.has(:leaving(guest, room)))
+  if not @hour.is_here(guest) and not has_just_left {
+    @remarks.push(refusal_words(:guest_absent(guest)))
+    return
+  }
+
+  @remarks.push("You keep close to {guest.title}.")
+  while @hour.minute < end {
+    gap = @hour.room.distance(@hour.place_of(guest))
+    goal = take_turn(@hour, :wait).hour.place_of(guest)
+    expect @act(if goal == @hour.room { :wait } else { :go(@hour.room.toward(goal)) })
+
+    // The guest never gets further ahead, unless the gong calls the caterer away.
+    expect @hour.minute == 60 or @hour.room.distance(@hour.place_of(guest)) <= gap
+    is_new = @now().sights.any(sight => sight is :scene(_) and not has_seen(@past(), sight))
+    if span is :until_news and is_new { return }
+  }
+}
+
+fn Model.repeat(edit self, chosen: Int?, chosen_end: Minute?) {
+  number = chosen else @loops.size
+  script = @loops.get(number - 1) else {
+    @remarks.push("That isn't an hour that you've lived and left behind.")
+    return
+  }
+
+  end = @end_of(:until(chosen_end else 60), 0) else return
+  start = @hour.minute
+  while @hour.minute < end {
+    step = script.get(@hour.minute) else {
+      if @hour.minute > start { @remarks.push("That's all there is.") }
+      @remarks.push("You gave up on loop {number} at {clock_time(script.size)}.")
+      return
+    }
+
+    stop = "The replay stops. At {clock_time(@hour.minute)} in loop {number} you"
+    if step.room != @hour.room {
+      @remarks.push("{stop} were {step.room.as_place()}, and now you aren't.")
+      return
+    }
+
+    if @refusal(step.action) is some(refusal) {
+      @remarks.push("{stop} {action_words(step.action)}. {refusal_words(refusal)}")
+      return
+    }
+
+    if @hour.minute == start { @remarks.push("You retrace loop {number}.") }
+    expect @act(step.action)
+  }
+}
+
+fn Model.reset(edit self) {
+  if @hour.minute == 0 {
+    @remarks.push("It's as three o'clock as it gets.")
+    return
+  }
+
+  if @hour.minute < 60 { @remarks.push(frame.giving_up) }
+  @wake()
+}
+
+fn Model.wake(edit self) {
+  @loops.push(replace(edit @steps, []))
+  @remarks.push(frame.waking(@loops.size + 1))
+  @live(:wait, waking())
+}
+
+fn Model.obey(edit self, command: Command) {
+  start = @hour.minute
+  match command {
+    :act(action) => _ = @act(action)
+    :walk(goal) => @walk(goal)
+    :head(way) => if @hour.room.neighbor(way) is some(room) {
+      _ = @act(:go(room))
+    } else {
+      @remarks.push("There's no way {way}.")
+    }
+    :wait(span) => @wait(span)
+    :follow(guest, span) => @follow(guest, span)
+    :repeat(chosen, end) => @repeat(chosen, end)
+    :reset => @reset()
+    else => panic("the model has only the commands that take time")
+  }
+
+  if start == 60 or @hour.minute < 60 { return }
+  finale = @now().sights
+  if not finale.has(:tower_stands) {
+    @wake()
+  } else if [Fate.pip_honored, :couple_dances, :ines_triumphs].all(
+    fate => finale.has(:fate(fate))
+  ) {
+    @remarks.extend([frame.perfect_ending, frame.the_end])
+  } else {
+    @remarks.push(frame.good_ending)
+  }
+}
+
+// What's printed beside one time in the margin.
+data Passage { minute: Minute, text: Text }
+
+// Parts the story from the remarks around it, which have no margin.
+fn sorted_out(page: Page) -> (List<Passage>, Text) {
+  var story = List<Passage>(), remarks = ""
+  for line in page.lines {
+    has_margin = line.size > 7 and line[4..7] is "   " | " * "
+    if not has_margin {
+      remarks.add(" {line}")
+    } else if parse_time(line[..4]) is some(minute) {
+      story.push(Passage { minute, text: line })
+    } else {
+      story[story.size - 1].text.add(" {line}")
+    }
+  }
+
+  (story, flattened(remarks))
+}
+
+// The page has to tell each minute of the diary from `start` on, in order, and no other.
+fn Model.check_page(edit self, page: Page, start: Int) {
+  (story, remarks) = sorted_out(page)
+  expect page.lines.all(line => line.size <= 78)
+  @remarks.push("-- {clock_time(@hour.minute)} {@hour.room.as_place()}, loop {@loops.size + 1} --")
+  expect remarks == flattened(replace(edit @remarks, []).join(" "))
+
+  var told = 0
+  for index in start..@diary.size {
+    entry = @diary[index]
+    if story.get(told) is some(passage) and passage.minute == entry.spot.minute {
+      check_minute(@diary[..index], entry, flattened(passage.text))
+      told += 1
+    } else {
+      check_minute(@diary[..index], entry, "")
+    }
+  }
+
+  expect told == story.size
+}
+
+type Sitting { session: Session = Session(), model: Model = Model {} }
+
+fn Sitting.new() -> Sitting {
+  var sitting = Sitting {}
+  sitting.model.remarks = [frame.title, frame.opening, frame.first_advice]
+  sitting.model.live(:wait, waking())
+  sitting.model.check_page(sitting.session.begin(), 0)
+  sitting
+}
+
+fn Sitting.enter(edit self, command: Command) {
+  start = @model.diary.size
+  @model.obey(command)
+  @model.check_page(@session.respond(typed(command)), start)
+}
+
+table typed(command: Command) -> Text {
+  :act(:get(item))           => "take {item}"
+  :act(:use(item))           => "use {item}"
+  :act(:give(item, guest))   => "give {item} to {guest}"
+  :act(:talk(guest))         => "talk to {guest}"
+  :act(:tell(guest, secret)) => "tell {guest} {secret}"
+  :act(:close_curtains)      => "close curtains"
+  :walk(room)                => "go {room}"
+  :head(way)                 => "{way}"
+  :wait(span)                => "wait {typed_span(span)}"
+  :follow(guest, span)       => "follow {guest} {typed_span(span)}"
+  :repeat(chosen, end)       => "repeat {chosen.map(number => "{number}") else ""} {end.map(at => typed_span(:until(at))) else ""}"
+  :reset                     => "reset"
+  else                       => panic("the model has only the commands that take time")
+}
+
+table typed_span(span: Span) -> Text {
+  :until_news     => ""
+  :minutes(count) => "{count}"
+  :until(end)     => "until {clock_time(end)}"
+}
+
+fn pick<T: Copy>(choices: [T], edit rng: random.Rng) -> T { choices[rng.below(choices.size)] }
+
+// Mostly a little way ahead, but sometimes past, or four o'clock.
+fn any_minute(now: Minute, edit rng: random.Rng) -> Minute {
+  (now + rng.below(25) - 2).clamp(0, 60)
+}
+
+fn any_span(now: Minute, edit rng: random.Rng) -> Span {
+  match rng.below(4) {
+    0 => :minutes(1 + rng.below(12))
+    1 => :until(any_minute(now, edit rng))
+    else => :until_news
+  }
+}
+
+// Waiting and walking are typed as other commands, and Admiral can't be given to himself in words.
+const deeds = every_action().filter(action => action is not :wait | :go(_) | :give(:dog, :admiral))
+
+fn any_command(model: Model, edit rng: random.Rng) -> Command {
+  now = model.hour.minute
+  possible = deeds.filter(action => model.refusal(action) is none)
+  match rng.below(20) {
+    0..=4 if not possible.is_empty() => :act(pick(possible, edit rng))
+    0..=5 => :act(pick(deeds, edit rng))
+    6..=7 => :walk(pick(Room.all, edit rng))
+    8 => :head(pick(Direction.all, edit rng))
+    9..=11 => :wait(any_span(now, edit rng))
+    12..=14 => :follow(pick(Guest.all, edit rng), any_span(now, edit rng))
+    15..=18 => {
+      chosen: Int? = if rng.below(2) == 0 { none } else { rng.below(model.loops.size + 2) }
+      :repeat(chosen, if rng.below(4) == 0 { none } else { any_minute(now, edit rng) })
+    }
+    else => :reset
+  }
+}
+
+// Random play seldom learns every secret or saves the tower, so some sittings begin with these.
+const learn_everything =
+  "garden; wait 3:06; terrace; wait 3:20; library; wait 3:42; garden; wait 4:00"
+
+const openings: List<Text> = [
+  "wait 1",
+  learn_everything,
+  "{learn_everything}; tell pip knight; e; tell teddy ring; n; tell odile letter; w; tell ines rainbow; wait 4:00",
+  "{learn_everything}; tell pip knight; take towel; e; tell teddy ring; cellar; take ice; terrace; "
+    + "wait 3:14; use ice; ballroom; wait 3:54; use towel; wait 4:00",
+]
+
+test "every reply is what a plain model of the game expects" (seed: u64) {
+  var rng = random.new(seed), sitting = Sitting()
+  for line in pick(openings, edit rng).split(';') { sitting.enter(commands.parse(line)) }
+  for _ in 0..100 { sitting.enter(any_command(sitting.model, edit rng)) }
+}
