@@ -164,6 +164,11 @@ fn span(words: [Text]) -> Span {
 }
 
 fn repeat(words: [Text]) -> Command {
+  // In "loop four", that's a loop's number and not a time, and a number has to be in digits.
+  for at in 1..words.size {
+    if words[at - 1] is "loop" | "hour" and words[at] == "four" { fail Confusion.which_hour }
+  }
+
   var rest = words.filter(word => word is not "the" | "last" | "loop" | "hour" | "up")
   loop_number = if rest.first() is some(word) { word.to_int() } else { none }
   if loop_number is not none { rest.remove(0) }

@@ -306,3 +306,24 @@ test "no other verb costs the game, or the hour unless it asks for four o'clock"
     expect not session.has_quit
   }
 }
+
+test "a loop's number in words isn't taken for four o'clock" {
+  line = each("repeat loop four", "replay hour four", "repeat loop five")
+  expect reply("wait 60; wait 5; {line}")
+    == "{Confusion.which_hour.message} -- 3:05 in the kitchen, loop 2 --"
+  expect reply("wait 60; {each("repeat four", "repeat loop 1 four", "repeat the hour up to four")}")
+    .contains("4:00 The gong.")
+}
+
+// The test of every verb is played in the first loop, when there's nothing to repeat.
+test "no replay costs the hour if it names another time, a length of time or loop four" {
+  before = session_after("wait 60; wait 5")
+  verb = each("repeat", "replay", "r")
+  for line in lines_from(verb, "up loop 1 2 four until 3:02 3:20 3:60 minutes") {
+    var session = copy before
+    _ = session.respond(line)
+    if line.contains("3:") or line.contains("minutes") or line.contains("loop four") {
+      expect session.game.loop_number() == 2 and session.game.hour.minute is 5 | 20
+    }
+  }
+}
