@@ -48,8 +48,20 @@ pub table Confusion | message: Str {
 
 // Fails with a Confusion.
 pub fn parse(line: Str) -> Command {
+  // Only these words ask to give up the game or the hour, and only with nothing after them.
+  claim if succeeds and result is :quit | :reset {
+    words = words_of(line)
+    others = unpunctuated(words[1..])
+    if result is :quit {
+      words[0] is "quit" | "q" and others.is_empty()
+    } else {
+      (words[0] is "reset" | "sleep" | "wake" and others.is_empty())
+        or (words[0] == "wake" and others is ["up"])
+    }
+  }
+
   if line.trim() == "?" { return :help }
-  words = line.lower_ascii().words().map(word => Text(word.trim_chars(punctuation)))
+  words = words_of(line)
   verb = words.first() else fail Confusion.unknown_verb
   rest = words[1..]
   match verb {
@@ -77,6 +89,10 @@ pub fn parse(line: Str) -> Command {
 }
 
 const punctuation = ascii_set(".,!?\"'")
+
+fn words_of(line: Str) -> List<Text> {
+  line.lower_ascii().words().map(word => Text(word.trim_chars(punctuation)))
+}
 
 // A word that's all punctuation is dropped, so that "quit ..." has nothing after its verb.
 fn unpunctuated(words: [Text]) -> List<Text> {
