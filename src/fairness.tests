@@ -19,6 +19,9 @@ pub fn every_action() -> List<Action> {
   actions
 }
 
+// An action that was left out of the list would be left out of every search.
+test "the search tries every action" (action: Action) { expect every_action().has(action) }
+
 data Position { hour: Hour, known: [Bool; 4] }
 
 // Visits every minute that can be played, along with the one before it.

@@ -10,3 +10,15 @@ test "the game ends at QUIT, or with its input" with scenarios {
     expect run_command("extra").exit_code == 2
   })
 }
+
+test "every line of every reply is printed, in order" with scenarios {
+  typed = [
+    "terrace", "", "wait until 4:00", "dance", "tell pip knight", "reset", "repeat 1", "help",
+  ]
+  var session = Session()
+  var lines = session.begin().lines
+  for line in typed { lines.append(session.respond(line).lines) }
+  scenarios.run(main, autostart: false, () => {
+    expect run_command("", input: typed.join("\n")).stdout == "{lines.join("\n")}\n"
+  })
+}
