@@ -173,7 +173,18 @@ pub fn Game.act(edit self, action: Action) -> Report {
   turn = take_turn(@hour, action)
   @steps.push(Step { room: @hour.room, action })
   @hour = turn.hour
-  @narrator.witness(action, turn)
+  report = @narrator.witness(action, turn)
+
+  // What was known still is, so every step that was taken could still be taken.
+  prove every secret: Secret {
+    if has_witnessed(old @narrator.memory.seen, secret) {
+      has_witnessed(@narrator.memory.seen, secret)
+    }
+  }
+
+  prove every step in @steps { has_grounds(@narrator.memory.seen, step.action) }
+
+  report
 }
 
 // Why a step from an earlier loop can't be taken now.

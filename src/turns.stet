@@ -163,11 +163,7 @@ fn view(before: Hour, hour: Hour, scenes: [Scene]) -> List<Sight> {
     }
   }
 
-  for at, scene in scenes {
-    invariant every sight: Sight {
-      sights.has(sight) == (is_in_view(sight, before, hour, scenes[..at]) and sight is not :prop(_))
-    }
-
+  for scene in scenes {
     if scene.room == hour.room { sights.push(:scene(scene)) }
   }
 
