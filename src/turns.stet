@@ -95,6 +95,9 @@ spec fn is_in_view(sight: Sight, before: Hour, hour: Hour, played: [Scene]) -> B
 pub fn take_turn(before: Hour, action: Action) -> Turn {
   claim if succeeds { result.hour.minute == before.minute + 1 }
 
+  // Any action that's possible is played, and the narrator is handed its outcome.
+  claim if attempt(before, action) returns deed { succeeds and result.deed == deed } else { fails }
+
   // Only a walk or the gong moves the caterer.
   claim if succeeds {
     result.hour.room == match action {
