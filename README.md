@@ -44,21 +44,40 @@ There are four secrets, seven ways for the tower to fall, several ways to save i
 
 ## What's proved
 
+**The hour**
 - The state of the hour depends on this loop's actions and on nothing else, such as what you know.
-- A reset puts the whole hour back, and keeps every secret and every event that you've seen.
-- A replay takes the earlier loop's steps in order, and takes none that the game would refuse. It stops short only at a step that's refused, or that was taken in another room.
-- The narrator's report on a minute has exactly what differs from your last view of that room at that minute, leaving out only a lasting difference that it has already reported during your stay. It counts an event as new exactly once.
+- A reset puts the whole hour back. It keeps every secret, event, deed and room that you know, what you last saw in each room at each minute, and how each action last turned out. It teaches you no secret.
+- You can't tell a secret, or take the ring, until you've seen a scene that gives it away, even in a replay. Nothing else that you know affects what you may do.
+- Until four you can always wait, go next door or talk to whoever is in the room. You can't deal with a guest who's elsewhere, or use what you aren't carrying. The other conditions on actions are only tested.
+
+**Replays**
+- A replay takes the earlier loop's steps in order, and takes none that the game would refuse. It runs to your chosen moment or the end of that loop, and stops short only at a step that's refused, or that was taken in another room.
+- One that begins at 3:00 is never stopped.
+
+**The narrator.** These proofs end at the narrator's report on a minute. Putting that into words and printing it is only tested.
+- Each minute that you play yields the report on that minute, and a replay yields one for each step, in order, just as if you'd typed them.
+- Before four, you see just the guests who are in the room or have just left it, unless Admiral is under the table, and the scenes and props that are there. At four, you see the tower fall or stand. Which scenes play, where each prop is and what fells the tower are only tested.
+- The report has exactly what differs from your last view of that room at that minute, leaving out only a lasting difference that it has already reported during your stay. If that ends and begins again, it's reported again.
+- It has all that has just come into view, and any secret that you've just learned. It counts an event as new exactly once.
+- It has the outcome of any action but a wait or a walk. That's new exactly once, and is set beside the same action's last outcome just when the two differ.
+
+**Commands.** These proofs only limit what a line can cost. That each line is understood, and does what it asks, is only tested.
+- Only `quit` or `q` with no word after it is read as quitting, and only `reset`, `sleep`, `wake` or `wake up` as giving up the hour. Splitting a line into words, and dropping its punctuation, is only tested.
+- No other command leaves the game. None ends a loop, unless it runs to four and the tower falls.
+- No command goes further into the hour than it asks to. One that's misread or refused, or that only looks or thinks, changes nothing in the game.
+- A walk ends in its room or at the gong. A `wait` or a `follow` that's given a time ends just then, or at four. A plain `wait` lasts from one to ten minutes.
 
 ## What's only tested
 
-- That the report reaches the printed page, in full or as a phrase and beside last time. Random playthroughs check the words against a plain diary. The same tests cover the telling of your own actions.
+- That the report reaches the printed page, in full or as a phrase and beside last time, for events and for your own actions. Random playthroughs check the words against a plain diary.
+- What `repeat`, `follow`, `wait`, `reset` and walks print, which loop `repeat` picks, the way that `follow` takes, and the news at which a plain `wait` or `follow` stops. Random sittings, with loops that are given up early, check each whole reply against a plain model. The model shares the rules of a single minute and the story's text with the game.
 - That whatever comes into view is told in that minute, by its own sentence or by the event that put it there. A test tries every minute that can be played, against everything that could have been there last time.
-- That the hour and the game are lost only to a line that asks for that. Tests follow each verb with up to three words from a short list.
+- How the rest of a line is read, including that nothing is mistaken for four o'clock. Tests follow each verb with up to three words from a short list.
 - That no first loop can save the tower, and that every scene and ending can be reached. A test searches every way that the hour can go.
-- Which actions are possible, what can be seen from a room, how commands are read, and that the hints lead to the best ending.
+- The guests' routines, what `look` and the notebook print, and that the hints lead to the best ending.
 
-Indexes and arithmetic that the compiler couldn't prove safe are checked at run time.
+Indexes, arithmetic and `require` lines that the compiler couldn't prove safe are checked at run time. The proofs don't rule out a crash at one of those.
 
 ## The code
 
-src/turns.stet plays one minute, from the rules in actions, routines, scenes and endings. src/narrator.stet compares it with memory, and src/prose.stet words the result. src/game.stet has the loops and replays, and src/session.stet obeys commands. The story's text is in src/story/.
+src/turns.stet plays one minute, from the rules in actions, routines, scenes and endings. src/narrator.stet compares it with memory, and src/prose.stet words the result. src/game.stet has the loops and replays, and src/session.stet obeys commands. The story's text is in src/story/. The diary is in src/playthroughs.tests, and the model in src/sittings.tests.
