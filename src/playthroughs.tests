@@ -126,11 +126,13 @@ fn differences(diary: [Entry], spot: Spot, sights: [Sight]) -> List<Sight> {
   (last.sights + sights).filter(sight => last.sights.has(sight) != sights.has(sight))
 }
 
-// The differences that the player hasn't heard of during this stay in the room.
+// All the differences but the lasting ones that the player has heard of during this stay.
 fn news(diary: [Entry], now: Entry) -> List<Sight> {
   previous = minute_before(diary, now.spot) else return now.differences
   now.differences.filter(sight => {
-    not previous.differences.has(sight) or previous.sights.has(sight) != now.sights.has(sight)
+    not sight.is_lasting()
+      or not previous.differences.has(sight)
+      or previous.sights.has(sight) != now.sights.has(sight)
   })
 }
 

@@ -315,6 +315,16 @@ const openings: List<Text> = [
     + "wait 3:14; use ice; ballroom; wait 3:54; use towel; wait 4:00",
 ]
 
+// "Last time" for 3:01 is loop 3, and for 3:02 it's loop 2, and Pip left in both.
+test "an event that's missing in two minutes running is recalled in both" {
+  var sitting = Sitting()
+  script =
+    "terrace; wait 3:20; reset; wait 1; tell pip knight; reset; tell pip knight; reset; wait 2"
+  for line in script.split(';') { sitting.enter(commands.parse(line)) }
+  last_two = sitting.model.diary.last_items(2)
+  expect last_two.all(entry => entry.differences.has(:leaving(:pip, :ballroom)))
+}
+
 test "every reply is what a plain model of the game expects" (seed: u64) {
   var rng = random.new(seed), sitting = Sitting()
   for line in pick(openings, edit rng).split(';') { sitting.enter(commands.parse(line)) }
