@@ -327,3 +327,23 @@ test "no replay costs the hour if it names another time, a length of time or loo
     }
   }
 }
+
+test "a length of time isn't taken for a longer one" {
+  line = each(
+    "follow pip for four",
+    "wait for four",
+    "wait 4:00 minutes",
+    "wait 3.50 minutes",
+    "wait .5",
+    "follow pip for minute",
+  )
+
+  expect reply("follow pip until 4:00; {line}")
+    == "{Confusion.when.message} -- 3:00 in the kitchen, loop 2 --"
+}
+
+test "a count isn't taken for four o'clock, or for a loop's number" {
+  line = each("repeat the last four", "repeat four hour", "repeat the last 1")
+  expect reply("wait 60; {line}")
+    == "{Confusion.which_hour.message} -- 3:00 in the kitchen, loop 2 --"
+}
