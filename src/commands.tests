@@ -16,12 +16,17 @@ test parse {
   "?"                                     => :help
   "wait"                                  => :wait(:until_news)
   "wait for 5 minutes"                    => :wait(:minutes(5))
+  "wait 1 minute"                         => :wait(:minutes(1))
+  "wait for 5"                            => :wait(:minutes(5))
+  "wait for 3:20."                        => :wait(:until(20))
   "wait until 3:20"                       => :wait(:until(20))
   "follow pip"                            => :follow(:pip, :until_news)
   "follow the best man till 3:40"         => :follow(:teddy, :until(40))
   "repeat"                                => :repeat(none, none)
   "repeat 2"                              => :repeat(2, none)
   "repeat the last hour up to 3:20"       => :repeat(none, 20)
+  "repeat last loop"                      => :repeat(none, none)
+  "repeat the loop 2 up until 3.20"       => :repeat(2, 20)
   "replay loop 2 until four"              => :repeat(2, 60)
 }
 

@@ -1,4 +1,5 @@
 import random
+import ./phrasings { lines_from }
 
 // Plays commands that are separated by semicolons, and returns the last reply on one line.
 fn reply(script: Str) -> Text {
@@ -238,17 +239,6 @@ test "any muddle of commands gets an answer that fits the screen" (seed: u64) {
 fn any_word(text: Str, edit rng: random.Rng) -> Text {
   words = text.words().list()
   words[rng.below(words.size)]
-}
-
-// Every way to follow the verb with up to three of the words.
-fn lines_from(verb: Str, words: Str) -> List<Text> {
-  var lines: List<Text> = [verb]
-  for _ in 0..3 {
-    lines = lines.flat_map(line => words.words().map(word => "{line} {word}"))
-    lines.push(verb)
-  }
-
-  lines
 }
 
 fn session_after(script: Str) -> Session {
