@@ -91,7 +91,10 @@ pub fn parse(line: Str) -> Command {
 const punctuation = ascii_set(".,!?\"'")
 
 fn words_of(line: Str) -> List<Text> {
-  line.lower_ascii().words().map(word => Text(word.trim_chars(punctuation)))
+  line.lower_ascii().words().map(word => {
+    is_fraction = word.bytes is ['.', '0'..='9', ..]
+    Text(if is_fraction { word } else { word.trim_chars(punctuation) })
+  })
 }
 
 // A word that's all punctuation is dropped, so that "quit ..." has nothing after its verb.
@@ -170,28 +173,40 @@ fn named<T: Copy>(words: [Text], meaning: fn(Str) -> T?) -> T? {
 
 // Unlike a noun, a time has to be all that's there, since a misread one would waste the loop.
 fn span(words: [Text]) -> Span {
-  match words.filter(word => word is not "for" | "minute" | "minutes") {
-    [] => :until_news
-    [word] if word.parse_digits(10) is some(count) and 1 <= count <= 60 => :minutes(Int(count))
-    ["four"] if words.any(word => word is "minute" | "minutes") => fail Confusion.when
-    [time] | ["until" | "till" | "to", time] => :until(parse_time(time) else fail Confusion.when)
-    else => fail Confusion.when
+  if words.is_empty() { return :until_news }
+  if words is ["for", "four"] { fail Confusion.when }  // It may well mean four minutes.
+  rest = if words[0] == "for" { words[1..] } else { words }
+  match rest {
+    [word] | [word, "minute" | "minutes"]
+      if word.parse_digits(10) is some(count) and 1 <= count <= 60 => :minutes(Int(count))
+    else => :until(end_time(rest) else fail Confusion.when)
+  }
+}
+
+fn end_time(words: [Text]) -> Minute? {
+  match words {
+    [time] | ["until" | "till" | "to", time] | ["up", "until" | "till" | "to", time] =>
+      parse_time(time)
+    else => none
   }
 }
 
 fn repeat(words: [Text]) -> Command {
-  // In "loop four", that's a loop's number and not a time, and a number has to be in digits.
-  for at in 1..words.size {
-    if words[at - 1] is "loop" | "hour" and words[at] == "four" { fail Confusion.which_hour }
+  (loop_number, rest) = split_loop(words)
+  if rest.is_empty() { return :repeat(loop_number, none) }
+
+  // In "loop four" or "the last four", that's a number and not a time.
+  if rest is ["four"] and words.size > 1 and loop_number is none { fail Confusion.which_hour }
+  :repeat(loop_number, end_time(rest) else fail Confusion.which_hour)
+}
+
+// Reads an opening such as "loop 2" or "the last hour". Returns its number, if it has one, and the
+// words after it.
+fn split_loop(words: [Text]) -> (Int?, [Text]) {
+  at = words.find_where(word => word is not "the" | "last" | "loop" | "hour") else words.size
+  if at < words.size and words[at].to_int() is some(number) and not words[..at].has("last") {
+    return (number, words[at + 1..])
   }
 
-  var rest = words.filter(word => word is not "the" | "last" | "loop" | "hour" | "up")
-  loop_number = if rest.first() is some(word) { word.to_int() } else { none }
-  if loop_number is not none { rest.remove(0) }
-  match rest {
-    [] => :repeat(loop_number, none)
-    [time] | ["until" | "till" | "to", time] if parse_time(time) is some(end) =>
-      :repeat(loop_number, end)
-    else => fail Confusion.which_hour
-  }
+  (none, words[at..])
 }
