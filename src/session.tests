@@ -337,3 +337,9 @@ test "a count isn't taken for four o'clock, or for a loop's number" {
   expect reply("wait 60; {line}")
     == "{Confusion.which_hour.message} -- 3:00 in the kitchen, loop 2 --"
 }
+
+test "recall doesn't answer with another loop than the one asked for" {
+  line = each("recall one", "recall loop one", "recall the first loop", "recall #1")
+  expect reply("wait 1; reset; wait 2; reset; {line}")
+    == "Try RECALL, or RECALL LOOP 2. -- 3:00 in the kitchen, loop 3 --"
+}
