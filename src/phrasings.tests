@@ -1,5 +1,5 @@
 // Tries words in every order, and asks that whatever is read from a line was plainly said in it.
-import ./commands { parse }
+import ./commands { Command, parse }
 import ./minutes { Minute, clock_time }
 
 // Every way to follow the verb with up to three of the words.
@@ -58,4 +58,15 @@ test "a replay is only given a loop and an end that its line plainly asks for" {
 // In "the last 4", the number is a count.
 fn names_loop(line: Str, chosen: Int?) -> Bool {
   if line.words().has("4") { chosen == 4 and not line.contains("last") } else { chosen is none }
+}
+
+test "recall and repeat agree on which loop some words name, and on which name none" {
+  for words in lines_from("", "the last first loop hour 1 2 one -1 99999999999999999999") {
+    repeated: Command? = parse("repeat {words}") catch _ { none }
+    if repeated is some(:repeat(chosen, _)) {
+      expect parse("recall {words}") == :recall(chosen)
+    } else {
+      expect parse("recall {words}") fails _
+    }
+  }
 }
