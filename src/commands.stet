@@ -41,6 +41,7 @@ pub table Confusion | message: Str {
   which_secret      | "That's no secret that you know. Your NOTES list the ones that you do."
   when              | "Give a time from 3:00 to 4:00, such as 3:20, or from 1 to 60 minutes."
   which_hour        | "Try REPEAT, REPEAT UNTIL 3:20, or REPEAT LOOP 2 UNTIL 3:20."
+  which_loop        | "Try RECALL, or RECALL LOOP 2."
   waking_a_guest    | "It's a rule of the trade that a caterer never wakes a guest."
   maybe_reset       | "If you mean to give up this hour, type RESET by itself."
   maybe_quit        | "If you mean to leave the game, type QUIT by itself."
@@ -79,7 +80,7 @@ pub fn parse(line: Str) -> Command {
     "map" => :map
     "notes" | "secrets" => :notes
     "timeline" => :timeline
-    "recall" => :recall(named(rest, word => word.to_int()))
+    "recall" => recall(rest)
     "hint" | "think" => :hint
     "help" => :help
     "quit" | "q" => if unpunctuated(rest).is_empty() { :quit } else { fail Confusion.maybe_quit }
@@ -198,6 +199,11 @@ fn repeat(words: [Text]) -> Command {
   // In "loop four" or "the last four", that's a number and not a time.
   if rest is ["four"] and words.size > 1 and loop_number is none { fail Confusion.which_hour }
   :repeat(loop_number, end_time(rest) else fail Confusion.which_hour)
+}
+
+fn recall(words: [Text]) -> Command {
+  (loop_number, rest) = split_loop(words)
+  if rest.is_empty() { :recall(loop_number) } else { fail Confusion.which_loop }
 }
 
 // Reads an opening such as "loop 2" or "the last hour". Returns its number, if it has one, and the
