@@ -343,3 +343,9 @@ test "recall doesn't answer with another loop than the one asked for" {
   expect reply("wait 1; reset; wait 2; reset; {line}")
     == "Try RECALL, or RECALL LOOP 2. -- 3:00 in the kitchen, loop 3 --"
 }
+
+test "punctuation doesn't hide a reset or a quit" {
+  line = each("“Reset”", "(sleep)", "... wake up")
+  expect reply("wait 5; {line}").ends_with("-- 3:00 in the kitchen, loop 2 --")
+  expect reply("quit…") == "You hang up your apron."
+}
