@@ -49,17 +49,10 @@ pub table Confusion | message: Str {
 
 // Fails with a Confusion.
 pub fn parse(line: Str) -> Command {
-  // Only these words ask to give up the game or the hour, and only with nothing after them.
-  claim if succeeds and result is :quit | :reset {
-    words = words_of(line)
-    others = unpunctuated(words[1..])
-    if result is :quit {
-      words[0] is "quit" | "q" and others.is_empty()
-    } else {
-      (words[0] is "reset" | "sleep" | "wake" and others.is_empty())
-        or (words[0] == "wake" and others is ["up"])
-    }
-  }
+  // Just these lines ask to give up the game or the hour, whatever their punctuation.
+  claim (succeeds and result is :quit) == (unpunctuated(words_of(line)) is ["quit" | "q"])
+  claim (succeeds and result is :reset)
+    == (unpunctuated(words_of(line)) is ["reset" | "sleep" | "wake"] | ["wake", "up"])
 
   if line.trim() == "?" { return :help }
   words = words_of(line)

@@ -264,6 +264,7 @@ test "the hour and the game are given up by just the lines that ask for that" {
       "\"{line.upper_ascii()}!\"",
       " {line.replace(" ", ", ")} ...",
       "{line} ;…",
+      "… “{line}”;",
     ] {
       var session = copy before
       text = session.respond(typed).lines.join(" ")
