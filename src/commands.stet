@@ -54,8 +54,10 @@ pub fn parse(line: Str) -> Command {
   claim (succeeds and result is :reset)
     == (unpunctuated(words_of(line)) is ["reset" | "sleep" | "wake"] | ["wake", "up"])
 
-  if line.trim() == "?" { return :help }
   words = words_of(line)
+  if giving_up(unpunctuated(words)) is some(command) { return command }
+  if line.trim() == "?" { return :help }
+
   verb = words.first() else fail Confusion.unknown_verb
   rest = words[1..]
   match verb {
@@ -63,7 +65,6 @@ pub fn parse(line: Str) -> Command {
     "wait" | "z" => :wait(span(rest))
     "follow" | "f" => :follow(guest(rest), span(rest.filter(word => not names_guest(word))))
     "repeat" | "replay" | "r" => repeat(rest)
-    "reset" | "sleep" | "wake" => reset(verb, unpunctuated(rest))
     "look" | "l" | "examine" | "x" | "search" => if rest.all(word => word == "around") {
       :look
     } else {
@@ -76,7 +77,6 @@ pub fn parse(line: Str) -> Command {
     "recall" => recall(rest)
     "hint" | "think" => :hint
     "help" => :help
-    "quit" | "q" => if unpunctuated(rest).is_empty() { :quit } else { fail Confusion.maybe_quit }
     _ if action(verb, rest) is some(chosen) => :act(chosen)
     else => destination(words[..1]) else fail Confusion.unknown_verb
   }
@@ -99,11 +99,17 @@ fn unpunctuated(words: [Text]) -> List<Text> {
   })
 }
 
-// A reset can't be undone, so no word after the verb is ignored.
-fn reset(verb: Str, words: [Text]) -> Command {
-  if words.is_empty() or (verb == "wake" and words is ["up"]) { return :reset }
-  if verb == "wake" and named(words, guest_named) is not none { fail Confusion.waking_a_guest }
-  fail Confusion.maybe_reset
+// Returns none unless the verb is one for giving up the hour or the game. Neither can be undone, so
+// no word after the verb is ignored.
+fn giving_up(words: [Text]) -> Command? {
+  match words {
+    ["quit" | "q"] => :quit
+    ["quit" | "q", ..] => fail Confusion.maybe_quit
+    ["reset" | "sleep" | "wake"] | ["wake", "up"] => :reset
+    ["wake", ..] if named(words, guest_named) is not none => fail Confusion.waking_a_guest
+    ["reset" | "sleep" | "wake", ..] => fail Confusion.maybe_reset
+    else => none
+  }
 }
 
 // Returns none if the verb isn't one that takes a minute.
