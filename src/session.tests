@@ -350,3 +350,8 @@ test "punctuation doesn't hide a reset or a quit" {
   expect reply("wait 5; {line}").ends_with("-- 3:00 in the kitchen, loop 2 --")
   expect reply("quit…") == "You hang up your apron."
 }
+
+test "the ballroom is described once, even if it's the gong that first brings you there" {
+  text = reply("wait 60") + reply("wait 60; north") + reply("wait 60; north; wait 60")
+  expect text.count("On a spindly table") == 1
+}
