@@ -10,6 +10,7 @@ import ./page { Page }
 import ./prose { narrate }
 import ./scenes { Scene }
 import ./story/deed_words { deed_words }
+import ./story/room_words { room_description }
 import ./story/secret_words { secret_words }
 import ./story/sight_words { sight_words }
 import ./story/words { Words, listed }
@@ -161,6 +162,9 @@ pub fn is_quiet(diary: [Entry], now: Entry) -> Bool {
 pub fn check_minute(diary: [Entry], now: Entry, text: Str) {
   expect text.is_empty() == is_quiet(diary, now)
   check_differences(diary, now, text)
+
+  is_first_visit = not diary.any(entry => entry.spot.room == now.spot.room)
+  expect text.contains(flattened(room_description(now.spot.room))) == is_first_visit
 
   previous = minute_before(diary, now.spot)
   for sight in now.sights {

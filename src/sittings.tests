@@ -303,12 +303,14 @@ fn any_command(model: Model, edit rng: random.Rng) -> Command {
   }
 }
 
-// Random play seldom learns every secret or saves the tower, so some sittings begin with these.
+// Random play seldom stays in one room, learns every secret or saves the tower, so some sittings
+// begin with these.
 const learn_everything =
   "garden; wait 3:06; terrace; wait 3:20; library; wait 3:42; garden; wait 4:00"
 
 const openings: List<Text> = [
   "wait 1",
+  "wait 4:00",
   learn_everything,
   "{learn_everything}; tell pip knight; e; tell teddy ring; n; tell odile letter; w; tell ines rainbow; wait 4:00",
   "{learn_everything}; tell pip knight; take towel; e; tell teddy ring; cellar; take ice; terrace; "
