@@ -63,12 +63,13 @@ fn deed_paragraphs(report: DeedReport) -> List<Paragraph> {
 
 fn heading(report: Report) -> Text {
   room = report.spot.room
-  if report.spot.minute == four_o_clock {
-    return if report.has_entered { "The gong. You run for the ballroom." } else { "The gong." }
+  arrival: Text = if report.spot.minute == four_o_clock {
+    if report.has_entered { "The gong. You run for the ballroom." } else { "The gong." }
+  } else {
+    if report.has_entered { "The {room.name}." } else { "" }
   }
 
-  if report.is_new_room { return "The {room.name}. {room_description(room)}" }
-  if report.has_entered { "The {room.name}." } else { "" }
+  if report.is_new_room { "{arrival} {room_description(room)}" } else { arrival }
 }
 
 fn change_paragraphs(report: Report) -> List<Paragraph> {

@@ -1,5 +1,6 @@
 import random
 import ./phrasings { lines_from }
+import ./story/room_words { room_description }
 
 // Plays commands that are separated by semicolons, and returns the last reply on one line.
 fn reply(script: Str) -> Text {
@@ -11,7 +12,8 @@ fn reply(script: Str) -> Text {
 
 test "the tower falls at four, and the caterer wakes at three" {
   text = reply("wait until 4:00")
-  expect text.contains("4:00 The gong. You run for the ballroom. Something wakes")
+  ballroom = room_description(:ballroom).replace("\n", " ")
+  expect text.contains("4:00 The gong. You run for the ballroom. {ballroom} Something wakes")
   expect text.ends_with("3:00 The kitchen. Pip is here. -- 3:00 in the kitchen, loop 2 --")
 }
 
