@@ -357,3 +357,20 @@ test "the ballroom is described once, even if it's the gong that first brings yo
   text = reply("wait 60") + reply("wait 60; north") + reply("wait 60; north; wait 60")
   expect text.count("On a spindly table") == 1
 }
+
+test "Ines doesn't object to Odile from two rooms away" {
+  text = reply("{learn_everything}; north; wait 3:36; tell ines rainbow; wait 3:40")
+  expect text.contains("shuts the curtains") and not text.contains("Ines")
+}
+
+test "the sun doesn't shine through curtains that you've shut, nor do open ones keep it out" {
+  opened =
+    "{learn_everything}; tell pip knight; e; tell teddy ring; n; tell odile letter; w; wait 3:36"
+  ending = reply("{opened}; tell ines rainbow; wait 3:45; close curtains; wait 4:00")
+  expect ending.contains("slowly bows") and not ending.contains("golden light")
+  expect not reply("{opened}; look").contains("between it and the sun")
+}
+
+test "the only bucket isn't both in your hand and in the cellar" {
+  expect not reply("cellar; take ice").contains("the only bucket")
+}
