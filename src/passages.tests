@@ -47,6 +47,9 @@ table state_of(subject: Subject, hour: Hour) -> Bool {
 // Parts of the sentences that name something unsettled, and have been read and found to be safe.
 const true_either_way: List<Text> = [
   "I'll leave your curtains alone",
+  "Tall curtains hang",
+  "had too much sun, from the curtains",
+  "You fill a bucket",
   "It was a fine bucket once",
   "I take the neck off a magnum",  // He hasn't found the shards yet.
   "says Odile, of the Colonel",

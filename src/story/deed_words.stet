@@ -19,8 +19,7 @@ pub table deed_words(deed: Deed) -> Words {
   :take_ice                => Words(
     "filling the ice bucket",
     """
-      You fill the only bucket from the ice chest. It was a fine bucket once, under some earlier
-      king.
+      You fill a bucket from the ice chest. It was a fine bucket once, under some earlier king.
       """,
   )
 

@@ -60,8 +60,8 @@ pub table fall_words(fall: Fall) -> Words {
   :sun       => Words(
     "the sunstruck tower bowing to the floor",
     """
-      Nobody touches it. Nobody is anywhere near it. The vows are said in a flood of golden light
-      from the curtains that Odile wasn't there to shut, and the tower, soft to its heart, turns
+      Nobody touches it. Nobody is anywhere near it. But it has had too much sun, from the curtains
+      that Odile wasn't there to shut. The vows are said, and the tower, soft to its heart, turns
       toward the happy couple and slowly bows, all the way to the floor.
       """,
   )
@@ -70,11 +70,11 @@ pub table fall_words(fall: Fall) -> Words {
 pub const standing_words = Words(
   "the tower standing",
   """
-      The bride and groom come in. The ring is produced; the vows are said. You look at the dog, the
-      Colonel, the best man, the floor. You look at the tower, and it looks back: five feet of gold,
-      perfectly still. The bride reaches up and breaks off the topmost puff, and the caramel cracks
-      like a starting pistol. Over the door, the clock does something that you had stopped believing
-      in. It says one minute past four.
+      The bride and groom come in. The ring is produced; the vows are said. You look under the
+      table, and at the Colonel, the best man, the floor. You look at the tower, and it looks back:
+      five feet of gold, perfectly still. The bride reaches up and breaks off the topmost puff, and
+      the caramel cracks like a starting pistol. Over the door, the clock does something that you
+      had stopped believing in. It says one minute past four.
       """,
 )
 

@@ -11,7 +11,7 @@ pub table room_description(room: Room) -> Str {
 
   :ballroom => """
     On a spindly table stands your tower: four hundred cream puffs, five feet of caramel, three
-    nights without sleep. The tall curtains are all that lies between it and the sun.
+    nights without sleep. Tall curtains hang on the sunny side of the room.
     """
 
   :terrace  => """
@@ -19,7 +19,7 @@ pub table room_description(room: Room) -> Str {
     """
 
   :cellar   => """
-    Wine racks, barrels, a bottle of plum brandy, and a chest of ice with a bucket beside it.
+    Wine racks, barrels, a bottle of plum brandy, and a chest of ice with some buckets beside it.
     """
 
   :kitchen  => """

@@ -209,9 +209,9 @@ pub table scene_words(scene: Scene) -> Words {
   :odile_shuts_curtains  => Words(
     "Odile shutting the curtains",
     """
-      Odile, who has had the sun in her eyes for four minutes, rises and shuts the curtains. Ines
-      draws breath to object. Odile looks at her. Ines lets the breath out again, and Odile goes
-      back to her chair and falls asleep.
+      Odile, who has had the sun in her eyes for four minutes, rises and shuts the curtains. She
+      looks around for objections. Nobody has ever had one, so she goes back to her chair and falls
+      asleep.
       """,
   )
 
