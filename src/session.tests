@@ -374,3 +374,12 @@ test "the sun doesn't shine through curtains that you've shut, nor do open ones 
 test "the only bucket isn't both in your hand and in the cellar" {
   expect not reply("cellar; take ice").contains("the only bucket")
 }
+
+test "a gift is set beside last time, whether it's typed as USE or as GIVE" {
+  fed = "take sausage; terrace; give sausage to dog; reset"
+  lured = "{fed}; take sausage; wait 3:30; use sausage"
+  expect reply(lured).contains("(Last time: Admiral absorbing a sausage.)")
+  expect reply("{lured}; reset; take sausage; terrace; give sausage to dog").starts_with(
+    "3:04 * This time, Admiral absorbing a sausage. (Last time: winning Admiral with a sausage.)"
+  )
+}
