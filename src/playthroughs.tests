@@ -137,9 +137,15 @@ fn news(diary: [Entry], now: Entry) -> List<Sight> {
   })
 }
 
+table is_same_action(one: Action, other: Action) -> Bool {
+  :use(used)      | :give(given, _) => used == given
+  :give(given, _) | :use(used)      => used == given
+  _               | _               => one == other
+}
+
 // How the same action last turned out, if that was different.
 fn other_outcome(diary: [Entry], now: Entry) -> Deed? {
-  last = try diary.last_where(entry => entry.action == now.action)
+  last = try diary.last_where(entry => is_same_action(entry.action, now.action))
   if last.deed == now.deed { none } else { last.deed }
 }
 
