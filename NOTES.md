@@ -26,7 +26,7 @@
 - A replay of a loop that was given up early ends where that loop did.
 - "Last time" is the latest loop in which you stood in that room at that minute. An event is familiar if you've seen it in any loop.
 - A lasting difference, such as an absent guest, is told when it begins and whenever you walk in on it, and not every minute.
-- Your own action is compared with the last time that you tried it, at any minute of any loop. Leaving it undone isn't narrated, but its consequences are.
+- Your own action is compared with the last time that you tried it, at any minute of any loop. Using a thing and giving it are one action, but a `talk` or a `tell` is its own, even when it hands something over. Leaving an action undone isn't narrated, but its consequences are.
 - A plain `wait` lasts ten minutes at most. No wait, walk or replay carries on past four.
 - `four` means four o'clock, but `four minutes` and `for four` are refused, like any length of time that isn't a whole number in digits. So are `repeat loop four` and `recall loop one`, since a loop's number has to be in digits too, and a count, as in `repeat the last 4`.
 - You can follow a guest who is in the room or has just left it.

@@ -18,6 +18,11 @@ pub data Memory {
 
 pub fn Memory.knows(self, secret: Secret) -> Bool { @seen.any(sight => sight.reveals(secret)) }
 
+// `use sausage` and `give sausage to dog` do the same thing, so they share a last time.
+fn as_remembered(action: Action) -> Action {
+  if action is :give(item, _) { :use(item) } else { action }
+}
+
 pub data DeedReport {
   deed: Deed,
   is_new: Bool,
@@ -142,7 +147,7 @@ pub fn Narrator.witness(edit self, action: Action, turn: Turn) -> Report {
   // action's last outcome just when the two differ.
   claim result.deed?.deed == turn.deed
   claim if result.deed is some(told) {
-    last = (old @memory.outcomes).get(action)
+    last = (old @memory.outcomes).get(as_remembered(action))
     told.is_new == not (old @memory.done).has(told.deed)
       and (if last == told.deed { told.last_time is none } else { told.last_time == last })
   }
@@ -153,7 +158,7 @@ pub fn Narrator.witness(edit self, action: Action, turn: Turn) -> Report {
 
   // This deed becomes "last time" for its own action, and for no other.
   claim every other: Action {
-    if other == action and turn.deed is not none {
+    if other == as_remembered(action) and turn.deed is not none {
       @memory.outcomes.get(other) == turn.deed
     } else {
       @memory.outcomes.get(other) == (old @memory.outcomes).get(other)
@@ -211,7 +216,8 @@ fn untold(differences: [Sight], told: [Sight]) -> List<Sight> {
 }
 
 fn Memory.judge(self, action: Action, deed: Deed) -> DeedReport {
-  last_time: Deed? = if @outcomes.get(action) is some(last) and last != deed { last } else { none }
+  last = @outcomes.get(as_remembered(action))
+  last_time: Deed? = if last == deed { none } else { last }
   DeedReport { deed, is_new: not @done.has(deed), last_time }
 }
 
@@ -220,7 +226,7 @@ fn Memory.record(edit self, spot: Spot, action: Action, turn: Turn) {
   @seen.extend(turn.sights)
   @visited.add(spot.room)
   if turn.deed is some(deed) {
-    @outcomes[action] = deed
+    @outcomes[as_remembered(action)] = deed
     @done.add(deed)
   }
 }
