@@ -383,3 +383,7 @@ test "a gift is set beside last time, whether it's typed as USE or as GIVE" {
     "3:04 * This time, Admiral absorbing a sausage. (Last time: winning Admiral with a sausage.)"
   )
 }
+
+test "the guests are still there to look at, once the tower has stood" {
+  expect reply("{learn_everything}; {perfect_hour}; look").contains("Odile is here.")
+}
