@@ -16,8 +16,9 @@ import ./playthroughs {
 import ./session { Session }
 import ./story/frame
 import ./story/refusal_words { refusal_words }
+import ./story/room_words { prop_words }
 import ./story/step_words { action_words }
-import ./turns { Turn, take_turn }
+import ./turns { Prop, Turn, take_turn }
 
 data Model {
   hour: Hour = Hour {},
@@ -229,6 +230,19 @@ fn Model.check_page(edit self, page: Page, start: Int) {
   expect told == story.size
 }
 
+fn Model.check_look(self, page: Page) {
+  text = flattened(page.lines.join(" "))
+  for guest in Guest.all {
+    is_hidden = guest is :admiral and @hour.dog is :under_table
+    expect text.contains(flattened("{guest.title} is here."))
+      == (@hour.is_here(guest) and not is_hidden)
+  }
+
+  for prop in Prop.all {
+    expect text.contains(flattened(prop_words(prop).full)) == @now().sights.has(:prop(prop))
+  }
+}
+
 type Sitting { session: Session = Session(), model: Model = Model {} }
 
 fn Sitting.new() -> Sitting {
@@ -243,6 +257,7 @@ fn Sitting.enter(edit self, command: Command) {
   start = @model.diary.size
   @model.obey(command)
   @model.check_page(@session.respond(typed(command)), start)
+  @model.check_look(@session.respond("look"))
 }
 
 table typed(command: Command) -> Text {
