@@ -1,5 +1,4 @@
 // The commands that look around, which take no time.
-import ./game { Game }
 import ./hour { Hour, Item }
 import ./house { Direction }
 import ./nouns { guest_named }
@@ -8,11 +7,11 @@ import ./story/portraits { portrait, scenery }
 import ./story/room_words { room_description }
 import ./story/sight_words { sight_words }
 import ./story/words { listed }
+import ./turns { surroundings }
 
-pub fn look_around(edit page: Page, game: Game) {
-  room = game.hour.room
-  in_view = game.narrator.stay.sights.filter(sight => sight.is_lasting())
-  sentences = in_view.map(sight => sight_words(sight).full)
+pub fn look_around(edit page: Page, hour: Hour) {
+  room = hour.room
+  sentences = surroundings(hour).map(sight => sight_words(sight).full)
   page.say("The {room.name}. {room_description(room)} {sentences.join(" ")}")
   exits = Direction.all.filter_map(way => room.neighbor(way).map(to => "{way} to the {to.name}"))
   page.say("You can go {listed(exits, "or")}.")

@@ -135,7 +135,7 @@ fn Session.obey(edit self, command: Command) {
     :follow(guest, span) => @follow(guest, span)
     :repeat(chosen, end) => @repeat(@earlier_loop(chosen), end)
     :reset => @reset()
-    :look => looking.look_around(edit @page, @game)
+    :look => looking.look_around(edit @page, @game.hour)
     :examine(words) => looking.examine(edit @page, words)
     :inventory => looking.list_carried(edit @page, @game.hour)
     :map => looking.draw_map(edit @page)

@@ -143,8 +143,11 @@ pub fn step_after(hour: Hour, guest: Guest) -> Action {
   if goal == hour.room { :wait } else { :go(hour.room.toward(goal)) }
 }
 
+// The guests and props in the caterer's room.
+pub fn surroundings(hour: Hour) -> List<Sight> { view(hour, hour, []) }
+
 // What the caterer sees on waking.
-pub fn opening_sights() -> List<Sight> { view(Hour {}, Hour {}, []) }
+pub fn opening_sights() -> List<Sight> { surroundings(Hour {}) }
 
 fn view(before: Hour, hour: Hour, scenes: [Scene]) -> List<Sight> {
   claim every sight: Sight { result.has(sight) == is_in_view(sight, before, hour, scenes) }
