@@ -145,6 +145,16 @@ test "looking shows the present, and takes no time" {
   expect reply("map").starts_with("library --- ballroom")
 }
 
+test "each guest and each piece of scenery has a description of its own" {
+  names = """
+    pip odile colonel ines teddy admiral tower table curtains fountain magnum saber brandy sausage
+    towel ice coffee navel
+    """
+
+  replies = names.words().map(name => reply("look at {name}"))
+  expect Set.of(replies).size == replies.size
+}
+
 test "the notebook holds what has been seen, and no more" {
   loop_one = "garden; wait 3:06; kitchen; wait 60"
   expect reply("{loop_one}; notes").starts_with(
@@ -182,6 +192,21 @@ test "the hints lead from the first loop to the best ending" {
 
   expect reply(script).contains("THE END")
   expect reply("{script}; hint").starts_with("There's nothing left to mend.")
+}
+
+test "the hints lead on from catching the dog, too" {
+  lure = "kitchen; wait 3:30; feed dog"
+  hand_back = "{lure}; north; wait 3:33; give dog to odile"
+  matchmake = "wait 3:15; tell odile letter; {hand_back}"
+  for (hour, advice) in [
+    (Text(lure), "GIVE him back to Odile"),
+    (hand_back, "TELL ODILE LETTER"),
+    (matchmake, "TELL INES RAINBOW"),
+    ("tell ines rainbow; {matchmake}", "TELL PIP KNIGHT"),
+  ] {
+    expect reply("{learn_everything}; take sausage; north; {hour}; wait 4:00; hint")
+      .contains(advice)
+  }
 }
 
 test "a replay narrates what has changed, and carries on" {
