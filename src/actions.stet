@@ -102,6 +102,21 @@ pub fn attempt(hour: Hour, action: Action) -> Deed? {
 
   claim if succeeds and action is :give(item, _) | :use(item) { hour.is_carrying(item) }
 
+  // A thing is taken, iced, mopped or closed only in the room where it is.
+  claim if succeeds and result is some(deed) {
+    match deed {
+      :take_sausage | :take_towel => hour.room is :kitchen
+      :take_ice => hour.room is :cellar
+      :take_coffee => hour.room is :library
+      :fish_out_ring | :point_out_ring => hour.room is :garden and hour.ring is :lost
+      :tug_at_dog => hour.place_of(:admiral) == hour.room
+      :ice_magnum => hour.room is :terrace and hour.magnum is :in_sun
+      :mop_floor => hour.room is :ballroom and hour.is_floor_wet
+      :close_curtains | :lose_curtain_war => hour.room is :ballroom and hour.are_curtains_open
+      else => true
+    }
+  }
+
   // Every other action has an outcome for the narrator to tell.
   claim if succeeds { (result is none) == (action is :wait | :go(_)) }
 
