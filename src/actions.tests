@@ -26,3 +26,15 @@ test "there's only one ring" {
   Deed.return_ring.apply(edit hour)
   expect attempt(hour, :get(:ring)) fails :item_absent(:ring)
 }
+
+test "whatever is used or given is gone, unless it slips its knot" (hour: Hour, guest: Guest) {
+  for item in Item.all {
+    for action in [Action.use(item), :give(item, guest)] {
+      deed =
+        (attempt(hour, action) catch _ { continue }) else panic("only a wait or a walk has none")
+      var after = copy hour
+      deed.apply(edit after)
+      expect after.is_carrying(item) == (deed is :fumble_knot)
+    }
+  }
+}

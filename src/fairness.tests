@@ -4,7 +4,7 @@ import ./endings { Fall, Fate, fall }
 import ./hour { Guest, Hour, Item, Secret }
 import ./house { Room }
 import ./scenes { Scene }
-import ./turns { Prop, Sight, Turn, opening_sights, take_turn }
+import ./turns { Prop, Sight, Turn, left_by_deed, left_by_scene, opening_sights, take_turn }
 
 pub fn every_action() -> List<Action> {
   var actions: List<Action> = [:wait, :close_curtains]
@@ -76,4 +76,27 @@ test "every passage can be reached, and no wedding goes ahead without its ring" 
   expect Prop.all.all(prop => seen.has(:prop(prop)))
   expect Fall.all.all(cause => seen.has(:fall(cause)))
   expect Fate.all.all(fate => seen.has(:fate(fate)))
+}
+
+test "an event leaves its mark in its own room, and Ines is there for her rainbow" {
+  set_time_limit(120s)
+  explore(knows_everything: true, (previous, turn) => {
+    for sight in turn.sights {
+      if sight is :scene(scene) and left_by_scene(scene) is some(prop) {
+        expect turn.sights.has(:prop(prop))
+      }
+    }
+
+    // The magnum can be iced just as it's smashed or fetched, or as the gong goes.
+    is_overtaken = turn.hour.is_over()
+      or turn.sights.any(sight => sight is :scene(:dog_smashes_magnum | :colonel_takes_bucket))
+    if turn.deed is some(deed) and left_by_deed(deed) is some(prop) {
+      expect turn.sights.has(:prop(prop)) == not is_overtaken
+    }
+
+    if turn.deed == :tell_ines {
+      arrival = turn.hour.minute + turn.hour.place_of(:ines).distance(:garden)
+      expect arrival <= Scene.rainbow_rises.minute
+    }
+  })
 }

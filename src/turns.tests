@@ -65,3 +65,29 @@ test "only the caterer's own room is seen" {
   expect take_turn(before, :go(:garden)).sights == [:guest(:teddy)]
   expect take_turn(Hour { minute: 4 }, :wait).sights == [:leaving(:pip, :ballroom)]
 }
+
+// No scene plays in this minute.
+fn hour_after(hour: Hour, action: Action) -> Hour {
+  take_turn(Hour { ..hour, minute: 55, carried: [true; 6] }, action).hour
+}
+
+test "each remedy takes away the mark that it's for" {
+  (hour, remedy, prop) = each<(Hour, Action, Prop)>(
+    (Hour { room: :terrace, magnum: :in_sun }, :use(:ice), :warm_magnum),
+    (Hour { room: :ballroom, is_floor_wet: true }, :use(:towel), :puddle),
+    (
+      Hour { room: :ballroom, places: [:garden; 6], are_curtains_open: true },
+      :close_curtains,
+      :sunlight,
+    ),
+    (Hour { room: :ballroom, places: [:ballroom; 6], dog: :under_table }, :use(:sausage), :tail),
+    (
+      Hour { room: :cellar, places: [:cellar; 6], ring: :safe, is_teddy_drunk: true },
+      :use(:coffee),
+      :drunk_teddy,
+    ),
+  )
+
+  expect prop.place(hour_after(hour, :wait)) == hour.room
+  expect prop.place(hour_after(hour, remedy)) is none
+}
