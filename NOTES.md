@@ -1,7 +1,9 @@
 # Notes
 
 ## Open questions about the spec
-- **Should a plain `follow GUEST` stop short of four?** It goes on until you see something new, as HELP says. So if the rest of that guest's hour is familiar, it runs to the gong. That's taken to be what the command asks for.
+- **Should a plain `follow GUEST` stop short of four?** It goes on until you see something new, as HELP says. So if the rest of that guest's hour is familiar, it runs to the gong. After `follow pip until 4:00`, a plain `follow pip` spends all of loop 2 and shows nothing new. That's taken to be what the command asks for. It could stop after ten minutes, as `wait` does, or at 3:59.
+- **Should `wait four` and `repeat four` run to the gong?** They do, though `wait 4` is four minutes and `repeat 4` is loop 4. They could be refused without `until`.
+- **Should an action be refused if its line names something that the action doesn't use?** Such words are ignored, so `use sausage on odile` feeds Admiral if he's there, and `feed teddy coffee` offers a sausage. That can cost a minute and an item.
 
 ## Rules that must always hold
 1. If I do the same things, I get the same hour, whatever I know and whichever loop it is.
@@ -14,7 +16,7 @@
 8. Whatever comes into view is told in that minute, by a sentence of its own or by the event that put it there. So the narrator never recalls something from last time that I wasn't told.
 
 ## Other rules that a player would notice
-- An action takes one minute, and so does each room of a walk. A refused or misread command takes none.
+- An action takes one minute, and so does each room of a walk. A command that's refused or isn't understood takes none.
 - A secret has to be witnessed before it can be told, even if the player has guessed it. The same goes for taking the ring from the fountain.
 - The gong brings you to the ballroom at four, wherever you are. If several accidents are waiting, only the quickest is seen.
 - The hour is given up only by `reset`, `sleep`, `wake` or `wake up` alone on the line, and the game is left only by `quit` or `q` alone, or by the end of input. Capitals and sentence punctuation don't matter.

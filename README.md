@@ -59,12 +59,12 @@ There are four secrets, seven ways for the tower to fall, several ways to save i
 - Before four, you see just the guests who are in the room or have just left it, unless Admiral is under the table, and the scenes and props that are there. At four, you see the tower fall or stand. Which scenes play, where each prop is and what fells the tower are only tested.
 - The report has exactly what differs from your last view of that room at that minute, leaving out only a lasting difference that it has already reported during your stay. If that ends and begins again, it's reported again.
 - It has all that has just come into view, and any secret that you've just learned. It counts an event as new exactly once.
-- It has the outcome of any action but a wait or a walk. That's new exactly once, and is set beside the same action's last outcome just when the two differ.
+- It has the outcome of any action but a wait or a walk. That's new exactly once, and is set beside the same action's last outcome just when the two differ. Which actions count as the same is only tested.
 
-**Commands.** These proofs only limit what a line can cost. That each line is understood, and does what it asks, is only tested.
-- Only `quit` or `q` with no word after it is read as quitting, and only `reset`, `sleep`, `wake` or `wake up` as giving up the hour. Splitting a line into words, and dropping its punctuation, is only tested.
+**Commands.** These proofs only limit what a command can cost, and all but the first take the line as the game has read it. That each line is read rightly, and does what it asks, is only tested.
+- `quit` or `q` alone is always read as quitting, and `reset`, `sleep`, `wake` or `wake up` alone as giving up the hour. No other line is. Splitting a line into words, and dropping its punctuation, is only tested.
 - No other command leaves the game. None ends a loop, unless it runs to four and the tower falls.
-- No command goes further into the hour than it asks to. One that's misread or refused, or that only looks or thinks, changes nothing in the game.
+- No command goes further into the hour than it asks to. One that isn't understood or is refused, or that only looks or thinks, changes nothing in the game.
 - A walk ends in its room or at the gong. A `wait` or a `follow` that's given a time ends just then, or at four. A plain `wait` lasts from one to ten minutes.
 
 ## What's only tested
@@ -74,7 +74,8 @@ There are four secrets, seven ways for the tower to fall, several ways to save i
 - That whatever comes into view is told in that minute, by its own sentence or by the event that put it there. A test tries every minute that can be played, against everything that could have been there last time.
 - How the rest of a line is read, including that nothing is mistaken for four o'clock. Tests follow each verb with up to three words from a short list.
 - That no first loop can save the tower, and that every scene and ending can be reached. A test searches every way that the hour can go.
-- The guests' routines, what `look` and the notebook print, and that the hints lead to the best ending.
+- That a passage is true in every hour that tells it, where it names a guest, the curtains, the magnum, the bucket or the ring. The same search finds the doubtful sentences, and src/passages.tests lists those that were read and kept.
+- The guests' routines, what each action changes, what `look` and the notebook print, and that the hints lead to the best ending.
 
 Indexes, arithmetic and `require` lines that the compiler couldn't prove safe are checked at run time. The proofs don't rule out a crash at one of those.
 

@@ -38,7 +38,7 @@ pub fn Session.begin(edit self) -> Page {
 }
 
 pub fn Session.respond(edit self, line: Str) -> Page {
-  // A line that's misread or refused costs nothing, and any other costs only what it asks for.
+  // A line that isn't understood or is refused costs nothing, and any other only what it asks for.
   claim if commands.parse(line) returns command {
     (old @has_quit or not @has_quit or command is :quit)
       and (identical(@game, old @game) or costs_what_it_asks(command, old @game, @game))
