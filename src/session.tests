@@ -412,3 +412,31 @@ test "a gift is set beside last time, whether it's typed as USE or as GIVE" {
 test "the guests are still there to look at, once the tower has stood" {
   expect reply("{learn_everything}; {perfect_hour}; look").contains("Odile is here.")
 }
+
+test "a plain follow stops after ten minutes, and says so unless it's four" {
+  first = "follow pip until 4:00; follow pip"
+  expect reply(first)
+    == "You keep close to Pip. 3:02 Again, Pip trying on your colander. "
+      + "3:05 The ballroom. Pip and Ines are here. 3:08 Again, Ines shooing Pip. "
+      + "Ten minutes have gone by. -- 3:10 in the ballroom, loop 2 --"
+
+  timed = reply("{first}; follow pip until 3:52")
+  expect timed.ends_with("-- 3:52 in the library, loop 2 --") and not timed.contains("Ten minutes")
+
+  last = reply("{first}; follow pip until {each("3:50", "3:52")}; follow pip")
+  expect last.ends_with("-- 3:00 in the kitchen, loop 3 --") and not last.contains("Ten minutes")
+}
+
+test "a follow that stops at news or at its own time has no word of ten minutes" {
+  news = reply("follow pip")
+  expect news.contains("colander") and not news.contains("Again")
+  expect news.ends_with("-- 3:02 in the kitchen, loop 1 --") and not news.contains("Ten minutes")
+
+  timed = reply("follow pip until 4:00; follow pip {each("10", "until 3:10")}")
+  expect timed.ends_with("Again, Ines shooing Pip. -- 3:10 in the ballroom, loop 2 --")
+}
+
+test "HELP gives the limit of a plain follow" {
+  expect reply("help")
+    .contains("follow GUEST Until you see something new, for ten minutes at most.")
+}
