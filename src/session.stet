@@ -75,17 +75,16 @@ spec fn furthest_minute(command: Command, hour: Hour) -> Int {
   match command {
     :act(_) | :head(_) => hour.minute + 1
     :walk(goal) => hour.minute + hour.room.distance(goal)
-    :wait(span) => asked_end(span, hour.minute, 10)
-    :follow(_, span) => asked_end(span, hour.minute, 60)
+    :wait(span) | :follow(_, span) => asked_end(span, hour.minute)
     :repeat(_, end) => end else 60
     else => hour.minute
   }
 }
 
-// The minute that a span asks for. A wait for news may end sooner.
-spec fn asked_end(span: Span, now: Minute, news_limit: Int) -> Int {
+// The minute that a span asks for. One with no time asks for ten minutes, and may end sooner.
+spec fn asked_end(span: Span, now: Minute) -> Int {
   match span {
-    :until_news => min(now + news_limit, 60)
+    :until_news => min(now + 10, 60)
     :minutes(count) => min(now + count, 60)
     :until(end) => end
   }
@@ -194,7 +193,7 @@ fn Session.wait(edit self, span: Span) {
     == (old @game.hour.minute == 60 or (span is :until(end) and end <= old @game.hour.minute))
   claim if fails { identical(@game, old @game) }
   claim if succeeds {
-    asked = asked_end(span, old @game.hour.minute, 10)
+    asked = asked_end(span, old @game.hour.minute)
     @game.hour.minute == asked
       or (span is :until_news and old @game.hour.minute < @game.hour.minute < asked)
   }
@@ -214,7 +213,7 @@ fn Session.follow(edit self, guest: Guest, span: Span) {
   claim if old @game.hour.minute == 60 { fails }
   claim if fails { identical(@game, old @game) }
   claim if succeeds {
-    asked = asked_end(span, old @game.hour.minute, 60)
+    asked = asked_end(span, old @game.hour.minute)
     @game.hour.minute == asked
       or (span is :until_news and old @game.hour.minute < @game.hour.minute < asked)
   }

@@ -61,9 +61,9 @@ fn Model.walk(edit self, goal: Room) {
 }
 
 // Returns none if the span has no minutes left in it.
-fn Model.end_of(edit self, span: Span, news_limit: Int) -> Int? {
+fn Model.end_of(edit self, span: Span) -> Int? {
   end = match span {
-    :until_news => @hour.minute + news_limit
+    :until_news => @hour.minute + 10
     :minutes(count) => @hour.minute + count
     :until(minute) => minute
   }
@@ -80,7 +80,7 @@ fn Model.end_of(edit self, span: Span, news_limit: Int) -> Int? {
 }
 
 fn Model.wait(edit self, span: Span) {
-  end = @end_of(span, 10) else return
+  end = @end_of(span) else return
   var has_news = false
   while @hour.minute < end and not (has_news and span is :until_news) {
     expect @act(:wait)
@@ -91,7 +91,7 @@ fn Model.wait(edit self, span: Span) {
 }
 
 fn Model.follow(edit self, guest: Guest, span: Span) {
-  end = @end_of(span, 60) else return
+  end = @end_of(span) else return
   has_just_left = Room.all.any(room => @now().sights.has(:leaving(guest, room)))
   if not @hour.is_here(guest) and not has_just_left {
     @remarks.push(refusal_words(:guest_absent(guest)))
@@ -109,6 +109,8 @@ fn Model.follow(edit self, guest: Guest, span: Span) {
     is_new = @now().sights.any(sight => sight is :scene(_) and not has_seen(@past(), sight))
     if span is :until_news and is_new { return }
   }
+
+  if span is :until_news and @hour.minute < 60 { @remarks.push("Ten minutes have gone by.") }
 }
 
 fn Model.repeat(edit self, chosen: Int?, chosen_end: Minute?) {
@@ -118,7 +120,7 @@ fn Model.repeat(edit self, chosen: Int?, chosen_end: Minute?) {
     return
   }
 
-  end = @end_of(:until(chosen_end else 60), 0) else return
+  end = @end_of(:until(chosen_end else 60)) else return
   start = @hour.minute
   while @hour.minute < end {
     step = script.get(@hour.minute) else {
