@@ -1,7 +1,6 @@
 # Notes
 
 ## Open questions about the spec
-- **Should a plain `follow GUEST` stop short of four?** It goes on until you see something new, as HELP says. So if the rest of that guest's hour is familiar, it runs to the gong. After `follow pip until 4:00`, a plain `follow pip` spends all of loop 2 and shows nothing new. That's taken to be what the command asks for. It could stop after ten minutes, as `wait` does, or at 3:59.
 - **Should `wait four` and `repeat four` run to the gong?** They do, though `wait 4` is four minutes and `repeat 4` is loop 4. They could be refused without `until`.
 - **Should an action be refused if its line names something that the action doesn't use?** Such words are ignored, so `use sausage on odile` feeds Admiral if he's there, and `feed teddy coffee` offers a sausage. That can cost a minute and an item.
 
@@ -14,6 +13,7 @@
 6. The tower can be saved, but only with something that I learned in an earlier loop.
 7. I never lose the hour, or the game, to a command that didn't ask for that.
 8. Whatever comes into view is told in that minute, by a sentence of its own or by the event that put it there. So the narrator never recalls something from last time that I wasn't told.
+9. A `wait` or a `follow` that's given no time never costs me more than ten minutes.
 
 ## Other rules that a player would notice
 - An action takes one minute, and so does each room of a walk. A command that's refused or isn't understood takes none.
@@ -29,6 +29,7 @@
 - "Last time" is the latest loop in which you stood in that room at that minute. An event is familiar if you've seen it in any loop.
 - A lasting difference, such as an absent guest, is told when it begins and whenever you walk in on it, and not every minute.
 - Your own action is compared with the last time that you tried it, at any minute of any loop. Using a thing and giving it are one action, but a `talk` or a `tell` is its own, even when it hands something over. Leaving an action undone isn't narrated, but its consequences are.
-- A plain `wait` lasts ten minutes at most. No wait, walk or replay carries on past four.
+- A plain `wait` or `follow` stops at news, or after ten minutes, so it may reach the gong from 3:50 on. No wait, follow, walk or replay carries on past four.
+- A plain `follow` ends with "Ten minutes have gone by." if that alone stopped it before four, so not if its tenth minute brings something new. One that's given a time never says so.
 - `four` means four o'clock, but `four minutes` and `for four` are refused, like any length of time that isn't a whole number in digits. So are `repeat loop four` and `recall loop one`, since a loop's number has to be in digits too, and a count, as in `repeat the last 4`.
 - You can follow a guest who is in the room or has just left it.

@@ -20,6 +20,8 @@ It reads and prints whole lines. Nothing is saved when you quit.
 | `look`, `map`, `notes`, `timeline`, `recall`, `hint`, `help` | stop and think, which takes no time |
 | `quit` or `q`, alone on the line | leave the game |
 
+A `wait` or a `follow` that's given no time stops at news, and lasts ten minutes at most.
+
 The narrator tells an event in full once, and after that in a phrase. A `*` marks what differs from last time. Here is the first puzzle, spoiled. Type `wait 1`, `go terrace` and `wait until 4:00`. Then, in the second loop, `tell pip knight` and `repeat until 3:20`:
 
     You retrace loop 1.
@@ -65,7 +67,7 @@ There are four secrets, seven ways for the tower to fall, several ways to save i
 - `quit` or `q` alone is always read as quitting, and `reset`, `sleep`, `wake` or `wake up` alone as giving up the hour. No other line is. Splitting a line into words, and dropping its punctuation, is only tested.
 - No other command leaves the game. None ends a loop, unless it runs to four and the tower falls.
 - No command goes further into the hour than it asks to. One that isn't understood or is refused, or that only looks or thinks, changes nothing in the game.
-- A walk ends in its room or at the gong. A `wait` or a `follow` that's given a time ends just then, or at four. A plain `wait` lasts from one to ten minutes.
+- A walk ends in its room or at the gong. A `wait` or a `follow` that's given a time ends just then, or at four. A plain `wait` or `follow` lasts from one to ten minutes.
 
 ## What's only tested
 

@@ -17,7 +17,8 @@ import ./story/refusal_words { refusal_words }
 import ./story/step_words { obstacle_words }
 import ./turns { step_after }
 
-// A plain `wait` gives up after this many minutes, so that a quiet room doesn't swallow the loop.
+// A plain `wait` or `follow` gives up after this many minutes, so that a quiet room or a familiar
+// guest doesn't swallow the loop.
 const patience = 10
 
 pub type Session { game: Game, page: Page = Page {}, pub readonly has_quit: Bool = false }
@@ -198,7 +199,7 @@ fn Session.wait(edit self, span: Span) {
       or (span is :until_news and old @game.hour.minute < @game.hour.minute < asked)
   }
 
-  end = @end_of(span, patience)
+  end = @end_of(span)
   lines_before = @page.lines.size
   while @game.hour.minute < end {
     _ = @act(:wait)
@@ -218,7 +219,7 @@ fn Session.follow(edit self, guest: Guest, span: Span) {
       or (span is :until_news and old @game.hour.minute < @game.hour.minute < asked)
   }
 
-  end = @end_of(span, four_o_clock)
+  end = @end_of(span)
   has_just_left =
     @game.narrator.stay.sights.any(sight => sight is :leaving(who, _) and who == guest)
   if not (@game.hour.is_here(guest) or has_just_left) { fail Refusal.guest_absent(guest) }
@@ -228,14 +229,15 @@ fn Session.follow(edit self, guest: Guest, span: Span) {
     report = @act(step_after(@game.hour, guest))
     if span is :until_news and report.has_new_story() { return }
   }
+
+  if span is :until_news and not @game.hour.is_over() { @page.say("Ten minutes have gone by.") }
 }
 
-// `longest` is how many minutes to allow for news.
-fn Session.end_of(self, span: Span, longest: Minute) -> Minute {
+fn Session.end_of(self, span: Span) -> Minute {
   now = @game.hour.minute
   if @game.hour.is_over() { fail Refusal.hour_is_over }
   match span {
-    :until_news => min(now + longest, four_o_clock)
+    :until_news => min(now + patience, four_o_clock)
     :minutes(count) => min(now + count, four_o_clock)
     :until(end) if end > now => end
     :until(_) => fail Objection {
@@ -275,7 +277,7 @@ fn Session.repeat(edit self, loop_number: Int, chosen_end: Minute?) {
   }
 
   script = @game.earlier_loops[loop_number - 1]
-  end = @end_of(:until(chosen_end else four_o_clock), 0)
+  end = @end_of(:until(chosen_end else four_o_clock))
   given_up = "You gave up on loop {loop_number} at {clock_time(script.size)}."
   if script.size <= @game.hour.minute { fail Objection { message: given_up } }
 

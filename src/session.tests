@@ -122,7 +122,9 @@ test "only what has been lived can be repeated" {
 
 test "following a guest stops at each new event, and passes over familiar ones" {
   expect reply("follow pip; follow pip").ends_with("-- 3:08 in the ballroom, loop 1 --")
-  expect reply("follow pip until 3:15; reset; follow pip")
+
+  // This news comes in the second follow's tenth minute, so it's the news that stops it.
+  expect reply("follow pip until 3:15; reset; follow pip; follow pip")
     .ends_with("[A secret: Pip is a KNIGHT in need of a quest.] -- 3:20 on the terrace, loop 2 --")
 }
 

@@ -43,7 +43,7 @@ pub table Help | usage: Str          | meaning: Str {
   get          | "take THING"        | "Pick it up. Then USE THING, or GIVE THING TO GUEST."
   curtains     | "close curtains"    | "Should it come to that."
   wait         | "wait"              | "Until something happens. Or WAIT 5, or WAIT UNTIL 3:20."
-  follow       | "follow GUEST"      | "Until you see something new. Or FOLLOW PIP UNTIL 3:20."
+  follow       | "follow GUEST"      | "Until you see something new, for ten minutes at most. Or FOLLOW PIP UNTIL 3:20."
   repeat       | "repeat until 3:20" | "Do what you did last loop, from this minute until then."
   repeat_loop  | "repeat 2"          | "The same for loop 2. Add a time to stop early."
   reset        | "reset"             | "Give up on this hour, and wake at three."
