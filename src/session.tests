@@ -76,7 +76,7 @@ test "leaving the game takes a line of its own" {
 test "four minutes isn't taken for four o'clock" {
   line = each("wait four minutes", "follow pip for four minutes")
   expect reply(line) == "{Confusion.when.message} -- 3:00 in the kitchen, loop 1 --"
-  expect reply(each("wait four", "wait until four")).contains("4:00 The gong.")
+  expect reply(each("wait 4:00", "wait until four")).contains("4:00 The gong.")
 }
 
 const learn_everything =
@@ -331,7 +331,7 @@ test "a loop's number in words isn't taken for four o'clock" {
   line = each("repeat loop four", "replay hour four", "repeat loop five")
   expect reply("wait 60; wait 5; {line}")
     == "{Confusion.which_hour.message} -- 3:05 in the kitchen, loop 2 --"
-  expect reply("wait 60; {each("repeat four", "repeat loop 1 four", "repeat the hour up to four")}")
+  expect reply("wait 60; {each("repeat 4:00", "repeat 1 till four", "repeat the hour up to four")}")
     .contains("4:00 The gong.")
 }
 
@@ -441,4 +441,25 @@ test "a follow that stops at news or at its own time has no word of ten minutes"
 test "HELP gives the limit of a plain follow" {
   expect reply("help")
     .contains("follow GUEST Until you see something new, for ten minutes at most.")
+}
+
+test "FOUR is a time only straight after UNTIL, TILL or TO" {
+  advice = "Give a time from 3:00 to 4:00, such as 3:20, or from 1 to 60 minutes."
+  line = each(
+    "wait four",
+    "follow pip four",
+    "follow four",
+    "follow until pip four",
+    "follow pip until the four",
+  )
+
+  expect reply(line) == "{advice} -- 3:00 in the kitchen, loop 1 --"
+  expect reply("{line}; wait until four").ends_with("-- 3:00 in the kitchen, loop 2 --")
+}
+
+test "FOUR ends a replay only straight after UNTIL, TILL or TO" {
+  advice = "Try REPEAT, REPEAT UNTIL 3:20, or REPEAT LOOP 2 UNTIL 3:20."
+  script = "wait until four; {each("repeat four", "repeat 1 four", "repeat loop 1 four")}"
+  expect reply(script) == "{advice} -- 3:00 in the kitchen, loop 2 --"
+  expect reply("{script}; repeat until four").ends_with("-- 3:00 in the kitchen, loop 3 --")
 }
