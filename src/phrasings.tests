@@ -1,5 +1,5 @@
 // Tries words in every order, and asks that whatever is read from a line was plainly said in it.
-import ./commands { Command, parse }
+import ./commands { Command, Confusion, parse }
 import ./minutes { Minute, clock_time }
 
 // Every way to follow the verb with up to three of the words.
@@ -13,12 +13,12 @@ pub fn lines_from(verb: Str, words: Str) -> List<Text> {
   lines
 }
 
-const words_of_time = "for until to up the last loop hour minute minutes 4 four .4 3:20 4:00"
+const words_of_time = "for until till to up the last loop hour minute minutes 4 four .4 3:20 4:00"
 
 // A time of day has no unit after it, and "four" is one only where it couldn't be a count.
-fn names_time(line: Str, verb: Str, end: Minute) -> Bool {
+fn names_time(line: Str, end: Minute) -> Bool {
   line.ends_with(" {clock_time(end)}")
-    or (end == 60 and [verb, "until", "to", "4"].any(word => line.ends_with("{word} four")))
+    or (end == 60 and ["until", "till", "to"].any(word => line.ends_with("{word} four")))
 }
 
 test "a wait or a follow is only given a span that its line plainly asks for" {
@@ -30,7 +30,7 @@ test "a wait or a follow is only given a span that its line plainly asks for" {
       :wait(span) | :follow(_, span) => match span {
         :until_news => said != verb
         :minutes(count) => not said.words().has("{count}") or said.contains("until")
-        :until(end) => not names_time(said, verb, end)
+        :until(end) => not names_time(said, end)
       }
       else => true
     }
@@ -44,12 +44,33 @@ test "a replay is only given a loop and an end that its line plainly asks for" {
     command = parse(line) catch _ { return false }
     :repeat(chosen, end) = command else return true
     is_end_right = if end is some(minute) {
-      names_time(line, "repeat", minute)
+      names_time(line, minute)
     } else {
       line.words().all(word => word is "repeat" | "the" | "last" | "loop" | "hour" | "4")
     }
 
     not is_end_right or not names_loop(line, chosen)
+  })
+
+  expect misread == []
+}
+
+type Reading = understood(Command) | refused(Confusion)
+
+fn reading(line: Str) -> Reading {
+  :understood(parse(line) catch confusion { return :refused(confusion) })
+}
+
+test "FOUR reads as 4:00 straight after UNTIL, TILL or TO, and anywhere else gets advice on times" {
+  verb = each("wait", "z", "follow", "f", "follow pip", "repeat", "replay", "r", "repeat loop 1")
+  advice: Confusion = if verb.starts_with("r") { :which_hour } else { :when }
+  misread = lines_from(verb, "for until till to up the pip loop minutes 1 four").filter(line => {
+    var in_digits = Text(line)
+    for word in ["until", "till", "to"] {
+      in_digits = in_digits.replace("{word} four", "{word} 4:00")
+    }
+
+    reading(line) != if in_digits.contains("four") { :refused(advice) } else { reading(in_digits) }
   })
 
   expect misread == []

@@ -319,9 +319,7 @@ test "no other verb costs the game, or the hour unless it asks for four o'clock"
   for line in lines_from(verb, "up pip until 3:20 reset quit 4 four minute minutes") {
     var session = copy before
     _ = session.respond(line)
-    asks_for_four = verb is "wait" | "z" | "follow" | "f"
-      and line.contains("four")
-      and (line.contains("until") or not line.contains("minute"))
+    asks_for_four = verb is "wait" | "z" | "follow" | "f" and line.contains("until four")
     expect session.game.loop_number() == 1 or asks_for_four
     expect not session.has_quit
   }
