@@ -1,7 +1,6 @@
 # Notes
 
 ## Open questions about the spec
-- **Should `wait four` and `repeat four` run to the gong?** They do, though `wait 4` is four minutes and `repeat 4` is loop 4. They could be refused without `until`.
 - **Should an action be refused if its line names something that the action doesn't use?** Such words are ignored, so `use sausage on odile` feeds Admiral if he's there, and `feed teddy coffee` offers a sausage. That can cost a minute and an item.
 
 ## Rules that must always hold
@@ -31,5 +30,6 @@
 - Your own action is compared with the last time that you tried it, at any minute of any loop. Using a thing and giving it are one action, but a `talk` or a `tell` is its own, even when it hands something over. Leaving an action undone isn't narrated, but its consequences are.
 - A plain `wait` or `follow` stops at news, or after ten minutes, so it may reach the gong from 3:50 on. No wait, follow, walk or replay carries on past four.
 - A plain `follow` ends with "Ten minutes have gone by." if that alone stopped it before four, so not if its tenth minute brings something new. One that's given a time never says so.
-- `four` means four o'clock, but `four minutes` and `for four` are refused, like any length of time that isn't a whole number in digits. So are `repeat loop four` and `recall loop one`, since a loop's number has to be in digits too, and a count, as in `repeat the last 4`.
+- `four` means four o'clock only straight after `until`, `till` or `to`. A `wait`, `follow` or `repeat` with `four` anywhere else is refused with its advice on times, even `follow pip until the four`. `4:00` needs no `until`.
+- A length of time has to be a whole number in digits, and so does a loop's number, so `recall loop one` is refused. So is a count, as in `repeat the last 4`.
 - You can follow a guest who is in the room or has just left it.

@@ -20,7 +20,7 @@ It reads and prints whole lines. Nothing is saved when you quit.
 | `look`, `map`, `notes`, `timeline`, `recall`, `hint`, `help` | stop and think, which takes no time |
 | `quit` or `q`, alone on the line | leave the game |
 
-A `wait` or a `follow` that's given no time stops at news, and lasts ten minutes at most.
+A `wait` or a `follow` that's given no time stops at news, and lasts ten minutes at most. The word `four` is a time only straight after `until`, `till` or `to`, so `wait four` is refused.
 
 The narrator tells an event in full once, and after that in a phrase. A `*` marks what differs from last time. Here is the first puzzle, spoiled. Type `wait 1`, `go terrace` and `wait until 4:00`. Then, in the second loop, `tell pip knight` and `repeat until 3:20`:
 

@@ -62,6 +62,8 @@ pub fn parse(line: Str) -> Command {
   rest = words[1..]
   match verb {
     "go" | "walk" | "run" | "enter" => destination(rest) else fail Confusion.where
+    "wait" | "z" | "follow" | "f" if has_bare_four(words) => fail Confusion.when
+    "repeat" | "replay" | "r" if has_bare_four(words) => fail Confusion.which_hour
     "wait" | "z" => :wait(span(rest))
     "follow" | "f" => :follow(guest(rest), span(rest.filter(word => not names_guest(word))))
     "repeat" | "replay" | "r" => repeat(rest)
@@ -171,10 +173,19 @@ fn named<T: Copy>(words: [Text], meaning: fn(Str) -> T?) -> T? {
   none
 }
 
+// "four" is four o'clock only straight after "until", "till" or "to". Anywhere else it may well
+// mean four minutes, or loop 4.
+fn has_bare_four(words: [Text]) -> Bool {
+  for at in 1..words.size {
+    if words[at] == "four" and words[at - 1] is not "until" | "till" | "to" { return true }
+  }
+
+  false
+}
+
 // Unlike a noun, a time has to be all that's there, since a misread one would waste the loop.
 fn span(words: [Text]) -> Span {
   if words.is_empty() { return :until_news }
-  if words is ["for", "four"] { fail Confusion.when }  // It may well mean four minutes.
   rest = if words[0] == "for" { words[1..] } else { words }
   match rest {
     [word] | [word, "minute" | "minutes"]
@@ -194,9 +205,6 @@ fn end_time(words: [Text]) -> Minute? {
 fn repeat(words: [Text]) -> Command {
   (loop_number, rest) = split_loop(words)
   if rest.is_empty() { return :repeat(loop_number, none) }
-
-  // In "loop four" or "the last four", that's a number and not a time.
-  if rest is ["four"] and words.size > 1 and loop_number is none { fail Confusion.which_hour }
   :repeat(loop_number, end_time(rest) else fail Confusion.which_hour)
 }
 
