@@ -54,6 +54,12 @@ pub fn parse(line: Str) -> Command {
   claim (succeeds and result is :reset)
     == (unpunctuated(words_of(line)) is ["reset" | "sleep" | "wake"] | ["wake", "up"])
 
+  // What's taken, used or given is the thing that the line names, and goes to the guest it names.
+  claim if succeeds and result is :act(chosen) {
+    typed = words_of(line)
+    typed.size > 0 and keeps_to_names(chosen, typed[0], unpunctuated(typed[1..]))
+  }
+
   words = words_of(line)
   if giving_up(unpunctuated(words)) is some(command) { return command }
   if line.trim() == "?" { return :help }
@@ -82,6 +88,34 @@ pub fn parse(line: Str) -> Command {
     _ if action(verb, rest) is some(chosen) => :act(chosen)
     else => destination(words[..1]) else fail Confusion.unknown_verb
   }
+}
+
+spec fn keeps_to_names(chosen: Action, verb: Str, words: [Text]) -> Bool {
+  :get(item) | :use(item) | :give(item, _) = chosen else return true
+  is_the_thing = match verb {
+    "mop" | "wipe" => item is :towel
+    "ice" | "chill" => item is :ice
+    "feed" if item is :sausage | :dog => item is :sausage
+    else => any word in words { item_named(word) == item }
+  }
+
+  // Any name but the thing's own is a guest's. TAKE ignores guests, and the rest have just one.
+  is_the_thing
+    and (every word in words {
+      if item_named(word) != item {
+        item_named(word) is none | some(:dog)
+          and (chosen is :get(_) or whom(word) is none or whom(word) == receiver(chosen))
+      }
+    })
+    and (receiver(chosen) is none or any word in words { whom(word) == receiver(chosen) })
+}
+
+spec fn whom(word: Str) -> Guest? {
+  if word == "lead" { :admiral } else { guest_named(word) }
+}
+
+spec fn receiver(chosen: Action) -> Guest? {
+  if chosen is :give(_, guest) { guest } else { none }
 }
 
 const punctuation = ascii_set(".,!?\"'")

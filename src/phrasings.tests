@@ -1,5 +1,7 @@
 // Tries words in every order, and asks that whatever is read from a line was plainly said in it.
+import ./actions { Action }
 import ./commands { Command, Confusion, parse }
+import ./hour { Guest, Item }
 import ./minutes { Minute, clock_time }
 
 // Every way to follow the verb with up to three of the words.
@@ -90,4 +92,49 @@ test "recall and repeat agree on which loop some words name, and on which name n
       expect parse("recall {words}") fails _
     }
   }
+}
+
+const nouns = "sausage sausages towel ice bucket ring; dog admiral lead odile aunt (teddy) floor"
+
+fn says(line: Str, names: Str) -> Bool { names.words().any(name => line.words().has(name)) }
+
+// A plain model of a line of those nouns. Returns the action, or else the words of the refusal.
+fn handling(line: Str) -> Text {
+  var things = List<Item>(), guests = List<Guest>()
+  if says(line, "sausage sausages") { things.push(:sausage) }
+  if says(line, "towel mop wipe") { things.push(:towel) }
+  if says(line, "ice bucket chill") { things.push(:ice) }
+  if says(line, "ring;") { things.push(:ring) }
+  if says(line, "odile aunt") { guests.push(:odile) }
+  if says(line, "(teddy)") { guests.push(:teddy) }
+  if says(line, "feed") and things.is_empty() { things.push(:sausage) }
+  if says(line, "dog admiral lead") {
+    if things.is_empty() { things.push(:dog) } else { guests.push(:admiral) }
+  }
+
+  is_take = says(line, "take get pick grab catch move")
+  if is_take { guests.clear() }
+  action: Action = match (things, guests) {
+    ([_, _, ..], _) | (_, [_, _, ..]) => return "One thing at a time."
+    ([thing], [guest]) => :give(thing, guest)
+    _ if says(line, "give show return") => return Confusion.which_gift.message
+    _ if says(line, "feed") => return Confusion.whom.message
+    ([thing], _) => if is_take { :get(thing) } else { :use(thing) }
+    else => return Confusion.what.message
+  }
+
+  "{action}"
+}
+
+test "a line that takes, uses or gives is read by the things and the guests that it names" {
+  verbs = "take get pick grab catch move use put tie mop wipe ice chill give show return feed"
+  misread = lines_from(each(verbs.words().list()), nouns).filter(line => {
+    handling(line) != match reading(line) {
+      :understood(:act(action)) => "{action}"
+      :understood(_) => "another command"
+      :refused(confusion) => Text(confusion.message)
+    }
+  })
+
+  expect misread == []
 }
