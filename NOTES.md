@@ -1,7 +1,7 @@
 # Notes
 
 ## Open questions about the spec
-- **Should an action be refused if its line names something that the action doesn't use?** Such words are ignored, so `use sausage on odile` feeds Admiral if he's there, and `feed teddy coffee` offers a sausage. That can cost a minute and an item.
+None.
 
 ## Rules that must always hold
 1. If I do the same things, I get the same hour, whatever I know and whichever loop it is.
@@ -13,9 +13,11 @@
 7. I never lose the hour, or the game, to a command that didn't ask for that.
 8. Whatever comes into view is told in that minute, by a sentence of its own or by the event that put it there. So the narrator never recalls something from last time that I wasn't told.
 9. A `wait` or a `follow` that's given no time never costs me more than ten minutes.
+10. A line that takes, uses or gives a thing never handles a different one from the one that I named, and never hands it to a different guest.
+11. A refused line costs no time and changes nothing.
 
 ## Other rules that a player would notice
-- An action takes one minute, and so does each room of a walk. A command that's refused or isn't understood takes none.
+- An action takes one minute, and so does each room of a walk.
 - A secret has to be witnessed before it can be told, even if the player has guessed it. The same goes for taking the ring from the fountain.
 - The gong brings you to the ballroom at four, wherever you are. If several accidents are waiting, only the quickest is seen.
 - The hour is given up only by `reset`, `sleep`, `wake` or `wake up` alone on the line, and the game is left only by `quit` or `q` alone, or by the end of input. Capitals and sentence punctuation don't matter.
@@ -33,3 +35,6 @@
 - `four` means four o'clock only straight after `until`, `till` or `to`. A `wait`, `follow` or `repeat` with `four` anywhere else is refused with its advice on times, even `follow pip until the four`. `4:00` needs no `until`.
 - A length of time has to be a whole number in digits, and so does a loop's number, so `recall loop one` is refused. So is a count, as in `repeat the last 4`.
 - You can follow a guest who is in the room or has just left it.
+- "One thing at a time." comes before any other refusal of a `take`, `use`, `give` or `feed`, such as who's here or what you carry.
+- A `use` that names a guest has the refusals and the outcome of that `give`, and is a gift in `recall` and in a replay. One that names no guest goes to whoever or whatever in the room calls for the thing.
+- In a `take`, `use`, `give` or `feed`, `lead` is one of Admiral's names, as a thing or as a guest. `mop`, `wipe` and `chill` name a thing only as the line's verb.

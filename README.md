@@ -22,6 +22,15 @@ It reads and prints whole lines. Nothing is saved when you quit.
 
 A `wait` or a `follow` that's given no time stops at news, and lasts ten minutes at most. The word `four` is a time only straight after `until`, `till` or `to`, so `wait four` is refused.
 
+The game picks the names out of a line, and doesn't guess at its grammar. For `take`, `use`, `give`, `feed` and the verbs that mean the same:
+- The thing is the one that you name: a sausage, the towel, the ice, the coffee, the ring or Admiral. `mop` and `wipe` name the towel, and `ice` and `chill` the ice. `feed` means a sausage if you name no thing.
+- Admiral is the thing only if you name no other, and never after `feed`. Otherwise he's a guest.
+- Two different things get "One thing at a time." So do two different guests, except after `take`, which ignores guests. Two names for the same one count once.
+- A `use` that names a guest is a `give`, so `use sausage on odile` offers it to her.
+- Every other word is ignored, even `not`, `magnum` or `odile's`. A name may have punctuation around it, but needs a space to part it from the next word.
+
+`talk` and `tell` go to the first guest that you name, so you can `ask odile about the colonel`.
+
 The narrator tells an event in full once, and after that in a phrase. A `*` marks what differs from last time. Here is the first puzzle, spoiled. Type `wait 1`, `go terrace` and `wait until 4:00`. Then, in the second loop, `tell pip knight` and `repeat until 3:20`:
 
     You retrace loop 1.
@@ -63,18 +72,19 @@ There are four secrets, seven ways for the tower to fall, several ways to save i
 - It has all that has just come into view, and any secret that you've just learned. It counts an event as new exactly once.
 - It has the outcome of any action but a wait or a walk. That's new exactly once, and is set beside the same action's last outcome just when the two differ. Which actions count as the same is only tested.
 
-**Commands.** These proofs only limit what a command can cost, and all but the first take the line as the game has read it. That each line is read rightly, and does what it asks, is only tested.
+**Commands.** These proofs only limit what a command can cost, and all but the first two take the line as the game has read it. That each line is read rightly, and does what it asks, is only tested.
 - `quit` or `q` alone is always read as quitting, and `reset`, `sleep`, `wake` or `wake up` alone as giving up the hour. No other line is. Splitting a line into words, and dropping its punctuation, is only tested.
-- No other command leaves the game. None ends a loop, unless it runs to four and the tower falls.
+- A line that's read as taking, using or giving is read with the thing that it names, and names no other. Unless it's a `take`, any guest that it names is the one who's given the thing, and it's never read as a gift to a guest that it doesn't name. Which words are names, and which lines are refused, is only tested.
+- Only quitting leaves the game. No command but a reset ends a loop, unless it runs to four and the tower falls.
 - No command goes further into the hour than it asks to. One that isn't understood or is refused, or that only looks or thinks, changes nothing in the game.
 - A walk ends in its room or at the gong. A `wait` or a `follow` that's given a time ends just then, or at four. A plain `wait` or `follow` lasts from one to ten minutes.
 
 ## What's only tested
 
 - That the report reaches the printed page, in full or as a phrase and beside last time, for events and for your own actions. Random playthroughs check the words against a plain diary.
-- What `repeat`, `follow`, `wait`, `reset` and walks print, which loop `repeat` picks, the way that `follow` takes, and the news at which a plain `wait` or `follow` stops. Random sittings, with loops that are given up early, check each whole reply against a plain model. The model shares the rules of a single minute and the story's text with the game.
+- What `repeat`, `follow`, `wait`, `reset` and walks print, which loop `repeat` picks, the way that `follow` takes, the news at which a plain `wait` or `follow` stops, and when `follow` says that its ten minutes are up. Random sittings, with loops that are given up early, check each whole reply against a plain model. The model shares the rules of a single minute and the story's text with the game.
 - That whatever comes into view is told in that minute, by its own sentence or by the event that put it there. A test tries every minute that can be played, against everything that could have been there last time.
-- How the rest of a line is read, including that nothing is mistaken for four o'clock. Tests follow each verb with up to three words from a short list.
+- How the rest of a line is read, including that nothing is mistaken for four o'clock, and that a `wait` or a `follow` with no time is read as a plain one. Tests follow each verb with up to three words from a short list.
 - That no first loop can save the tower, and that every scene and ending can be reached. A test searches every way that the hour can go.
 - That a passage is true in every hour that tells it, where it names a guest, the curtains, the magnum, the bucket or the ring. The same search finds the doubtful sentences, and src/passages.tests lists those that were read and kept.
 - The guests' routines, what each action changes, what `look` and the notebook print, and that the hints lead to the best ending.

@@ -35,6 +35,7 @@ pub table Confusion | message: Str {
   whom              | "Whom? Name Pip, Odile, the Colonel, Ines, Teddy or Admiral."
   what              | "Name something that you could carry in an apron or lead by the collar."
   which_gift        | "Name both, as in GIVE SAUSAGE TO DOG."
+  one_at_a_time     | "One thing at a time."
   not_yours         | "A caterer who confiscates things doesn't work again. You'll have to be subtler."
   immovable         | "It took four people to put the tower there. You'll have to work on the guests."
   sabotage          | "The afternoon needs no help from you in going wrong."
@@ -151,14 +152,14 @@ fn giving_up(words: [Text]) -> Command? {
 // Returns none if the verb isn't one that takes a minute.
 fn action(verb: Str, words: [Text]) -> Action? {
   match verb {
-    "take" | "get" | "pick" | "grab" | "catch" | "move" => :get(portable(words))
+    "take" | "get" | "pick" | "grab" | "catch" | "move" => :get(portable(unpunctuated(words)))
     "untie" | "free" | "push" | "kick" | "break" | "smash" => fail Confusion.sabotage
     "open" if words.has("curtains") => fail Confusion.sabotage
-    "use" | "put" | "tie" => :use(named(words, item_named) else fail Confusion.what)
-    "mop" | "wipe" => :use(:towel)
-    "ice" | "chill" => :use(:ice)
-    "feed" => :give(:sausage, guest(words))
-    "give" | "show" | "return" => gift(words)
+    "use" | "put" | "tie" => use(unpunctuated(words))
+    "mop" | "wipe" => use(unpunctuated(words) + ["towel"])
+    "ice" | "chill" => use(unpunctuated(words) + ["ice"])
+    "feed" => feed(unpunctuated(words))
+    "give" | "show" | "return" => gift(unpunctuated(words))
     "talk" | "ask" | "speak" | "pet" => :talk(guest(words))
     "tell" | "warn" =>
       :tell(guest(words), named(words, secret_named) else fail Confusion.which_secret)
@@ -170,7 +171,7 @@ fn action(verb: Str, words: [Text]) -> Action? {
 }
 
 fn portable(words: [Text]) -> Item {
-  named(words, item_named) else fail (named(words, why_not_taken) else Confusion.what)
+  thing(words) else fail (named(words, why_not_taken) else Confusion.what)
 }
 
 table why_not_taken(word: Str) -> Confusion? {
@@ -179,13 +180,61 @@ table why_not_taken(word: Str) -> Confusion? {
   else                         => none
 }
 
-// Admiral can be given as well as given to, so he's the gift only if nothing else is.
+// Using a thing on a guest is giving it to them.
+fn use(words: [Text]) -> Action {
+  item = thing(words)
+  target = recipient(words, item)
+  used = item else fail Confusion.what
+  if target is some(who) { :give(used, who) } else { :use(used) }
+}
+
+fn feed(words: [Text]) -> Action {
+  food: Item = if thing(words) is some(item) and item is not :dog { item } else { :sausage }
+  :give(food, recipient(words, food) else fail Confusion.whom)
+}
+
 fn gift(words: [Text]) -> Action {
+  item = thing(words)
+  (some(given), some(who)) = (item, recipient(words, item)) else fail Confusion.which_gift
+  :give(given, who)
+}
+
+// Admiral can be given as well as given to, so he's the thing only if nothing else is.
+fn thing(words: [Text]) -> Item? {
+  claim if succeeds {
+    (result is none or any word in words { item_named(word) == result }) and every word in words {
+      item_named(word) is none
+        or item_named(word) == result
+        or (item_named(word) is some(:dog) and result is not none)
+    }
+  }
+
   items = words.filter_map(word => item_named(word))
-  item =
-    (items.first_where(each => each is not :dog) else items.first()) else fail Confusion.which_gift
-  others = words.filter(word => item_named(word) != item)
-  :give(item, named(others, guest_named) else fail Confusion.which_gift)
+  sole(items.filter(item => item is not :dog)) else items.first()
+}
+
+// Unless Admiral is the item, he's a guest by any of his names.
+fn recipient(words: [Text], item: Item?) -> Guest? {
+  claim if succeeds {
+    (result is none or any word in words { whom(word) == result }) and every word in words {
+      whom(word) is none
+        or whom(word) == result
+        or (item is some(:dog) and item_named(word) == item)
+    }
+  }
+
+  sole(words.filter_map(word => match (item_named(word), item) {
+    (some(:dog), some(:dog)) => none
+    (some(:dog), _) => Guest.admiral
+    else => guest_named(word)
+  }))
+}
+
+// Fails if the names are for more than one thing, or guest.
+fn sole<T: Copy + Equal>(meanings: [T]) -> T? {
+  first = try meanings.first()
+  if meanings.any(other => other != first) { fail Confusion.one_at_a_time }
+  first
 }
 
 fn destination(words: [Text]) -> Command? {
