@@ -60,6 +60,7 @@ There are four secrets, seven ways for the tower to fall, several ways to save i
 - A reset puts the whole hour back. It keeps every secret, event, deed and room that you know, what you last saw in each room at each minute, and how each action last turned out. It teaches you no secret.
 - You can't tell a secret, or take the ring, until you've seen a scene that gives it away, even in a replay. Nothing else that you know affects what you may do.
 - Until four you can always wait, go next door or talk to whoever is in the room. You can't `talk`, `tell` or `give` to a guest who's elsewhere, or `use` or `give` what you aren't carrying. You can take a thing, ice the magnum, mop the floor or close the curtains only in the room where it is. The other conditions on actions are only tested.
+- Taking, using or giving a thing has one of that thing's outcomes, and a gift has one in which its own guest gets it. What each outcome changes is only tested.
 
 **Replays**
 - A replay takes the earlier loop's steps in order, and takes none that the game would refuse. It runs to your chosen moment or the end of that loop, and stops short only at a step that's refused, or that was taken in another room.

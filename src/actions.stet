@@ -81,6 +81,23 @@ pub fn Action.needed_secret(self) -> Secret? {
   }
 }
 
+// The thing that a deed handles, and the guest who gets it.
+spec fn handled(deed: Deed) -> (Item, Guest?)? {
+  match deed {
+    :take_sausage => (:sausage, none)
+    :take_towel | :mop_floor => (:towel, none)
+    :take_ice | :ice_magnum => (:ice, none)
+    :take_coffee => (:coffee, none)
+    :fish_out_ring => (:ring, none)
+    :tug_at_dog | :fumble_knot => (:dog, none)
+    :feed_dog | :lure_dog => (:sausage, :admiral)
+    :return_dog | :return_dog_to_couple => (:dog, :odile)
+    :return_ring | :return_ring_late => (:ring, :teddy)
+    :sober_teddy | :waste_coffee => (:coffee, :teddy)
+    else => none
+  }
+}
+
 // Fails with a Refusal if the action is impossible. Waiting and walking aren't deeds.
 pub fn attempt(hour: Hour, action: Action) -> Deed? {
   claim if hour.is_over() { fails }
@@ -117,7 +134,15 @@ pub fn attempt(hour: Hour, action: Action) -> Deed? {
     }
   }
 
-  // Every other action has an outcome for the narrator to tell.
+  // What comes of taking, using or giving a thing is about that thing, and a gift's guest gets it.
+  claim if succeeds and action is :get(item) | :use(item) | :give(item, _) {
+    result is some(deed)
+      and handled(deed) is some((thing, receiver))
+      and thing == item
+      and (action is not :give(_, _) or (receiver is some(guest) and action == :give(item, guest)))
+  }
+
+  // Every action but a wait or a walk has an outcome for the narrator to tell.
   claim if succeeds { (result is none) == (action is :wait | :go(_)) }
 
   if hour.is_over() { fail Refusal.hour_is_over }
