@@ -19,7 +19,7 @@ pub data Memory {
 pub fn Memory.knows(self, secret: Secret) -> Bool { @seen.any(sight => sight.reveals(secret)) }
 
 // `use sausage` and `give sausage to dog` do the same thing, so they share a last time.
-fn as_remembered(action: Action) -> Action {
+pub fn as_remembered(action: Action) -> Action {
   if action is :give(item, _) { :use(item) } else { action }
 }
 
