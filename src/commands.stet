@@ -14,6 +14,7 @@ pub type Command =
   | wait(Span)
   | follow(Guest, Span)
   | repeat(loop_number: Int?, end: Minute?)
+  | redo(loop_number: Int?, end: Minute?)
   | reset
   | look
   | examine(List<Text>)
@@ -42,6 +43,7 @@ pub table Confusion | message: Str {
   which_secret      | "That's no secret that you know. Your NOTES list the ones that you do."
   when              | "Give a time from 3:00 to 4:00, such as 3:20, or from 1 to 60 minutes."
   which_hour        | "Try REPEAT, REPEAT UNTIL 3:20, or REPEAT LOOP 2 UNTIL 3:20."
+  which_redo        | "Try REDO, REDO UNTIL 3:20, or REDO LOOP 2 WITHOUT 3:04."
   which_loop        | "Try RECALL, or RECALL LOOP 2."
   waking_a_guest    | "It's a rule of the trade that a caterer never wakes a guest."
   maybe_reset       | "If you mean to give up this hour, type RESET by itself."
@@ -71,9 +73,11 @@ pub fn parse(line: Str) -> Command {
     "go" | "walk" | "run" | "enter" => destination(rest) else fail Confusion.where
     "wait" | "z" | "follow" | "f" if has_bare_four(words) => fail Confusion.when
     "repeat" | "replay" | "r" if has_bare_four(words) => fail Confusion.which_hour
+    "redo" if has_bare_four(words) => fail Confusion.which_redo
     "wait" | "z" => :wait(span(rest))
     "follow" | "f" => :follow(guest(rest), span(rest.filter(word => not names_guest(word))))
     "repeat" | "replay" | "r" => repeat(rest)
+    "redo" => redo(rest)
     "look" | "l" | "examine" | "x" | "search" => if rest.all(word => word == "around") {
       :look
     } else {
@@ -289,6 +293,12 @@ fn repeat(words: [Text]) -> Command {
   (loop_number, rest) = split_loop(words)
   if rest.is_empty() { return :repeat(loop_number, none) }
   :repeat(loop_number, end_time(rest) else fail Confusion.which_hour)
+}
+
+fn redo(words: [Text]) -> Command {
+  (loop_number, rest) = split_loop(words)
+  if rest.is_empty() { return :redo(loop_number, none) }
+  :redo(loop_number, end_time(rest) else fail Confusion.which_redo)
 }
 
 fn recall(words: [Text]) -> Command {

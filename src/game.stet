@@ -1,5 +1,6 @@
 // The loops: the hour that's being lived, the steps taken in each, and what's remembered.
 import ./actions { Action, Refusal, attempt }
+import ./errands { next_move }
 import ./hour { Hour, Secret }
 import ./house { Room }
 import ./minutes { Minute }
@@ -252,4 +253,31 @@ pub fn Game.replay(edit self, script: [Step], end: Minute) -> Replay {
   }
 
   Replay { reports, obstacle: none }
+}
+
+// Why a redo ended. An errand that was refused is named by its time in the earlier loop.
+pub type RedoEnd = out_of_time | nothing_left | refused(Minute, Refusal)
+
+pub data Redo { reports: List<Report>, end: RedoEnd }
+
+// Runs the plan's errands as they fall due, and otherwise follows its route, until `end`.
+pub fn Game.redo(edit self, plan: [Step], end: Minute) -> Redo {
+  require @hour.minute <= end
+
+  var reports = List<Report>()
+  while @hour.minute < end {
+    match next_move(plan, @steps, @hour.room) {
+      :errand(due) => {
+        if @refusal(plan[due].action) is some(refusal) {
+          return Redo { reports, end: :refused(due, refusal) }
+        }
+
+        reports.push(@act(plan[due].action))
+      }
+      :travel(action) => reports.push(@act(action))
+      :nothing_left => return Redo { reports, end: :nothing_left }
+    }
+  }
+
+  Redo { reports, end: :out_of_time }
 }

@@ -2,6 +2,7 @@
 import ./actions { Action, Refusal }
 import ./commands { Command, Confusion, Span }
 import ./endings { fall, fates }
+import ./errands { undone_before }
 import ./game { Game, hour_after }
 import ./hints { hint }
 import ./hour { Guest, Hour }
@@ -14,7 +15,7 @@ import ./page { Page }
 import ./prose { narrate }
 import ./story/frame
 import ./story/refusal_words { refusal_words }
-import ./story/step_words { obstacle_words }
+import ./story/step_words { given_up_words, ran_out_words, stop_words, undone_words }
 import ./turns { step_after }
 
 // A plain `wait` or `follow` gives up after this many minutes, so that a quiet room or a familiar
@@ -77,7 +78,7 @@ spec fn furthest_minute(command: Command, hour: Hour) -> Int {
     :act(_) | :head(_) => hour.minute + 1
     :walk(goal) => hour.minute + hour.room.distance(goal)
     :wait(span) | :follow(_, span) => asked_end(span, hour.minute)
-    :repeat(_, end) => end else 60
+    :repeat(_, end) | :redo(_, end) => end else 60
     else => hour.minute
   }
 }
@@ -97,7 +98,13 @@ spec fn costs_what_it_asks(command: Command, before: Game, after: Game) -> Bool 
     return after.hour == Hour {} and after.earlier_loops == before.earlier_loops + [before.steps]
   }
 
-  if command is not :act(_) | :head(_) | :walk(_) | :wait(_) | :follow(_, _) | :repeat(_, _) {
+  if command is not :act(_)
+      | :head(_)
+      | :walk(_)
+      | :wait(_)
+      | :follow(_, _)
+      | :repeat(_, _)
+      | :redo(_, _) {
     return identical(after, before)
   }
 
@@ -134,6 +141,7 @@ fn Session.obey(edit self, command: Command) {
     :wait(span) => @wait(span)
     :follow(guest, span) => @follow(guest, span)
     :repeat(chosen, end) => @repeat(@earlier_loop(chosen), end)
+    :redo(chosen, end) => @redo(@earlier_loop(chosen), end)
     :reset => @reset()
     :look => looking.look_around(edit @page, @game.hour)
     :examine(words) => looking.examine(edit @page, words)
@@ -278,20 +286,41 @@ fn Session.repeat(edit self, loop_number: Int, chosen_end: Minute?) {
 
   script = @game.earlier_loops[loop_number - 1]
   end = @end_of(:until(chosen_end else four_o_clock))
-  given_up = "You gave up on loop {loop_number} at {clock_time(script.size)}."
-  if script.size <= @game.hour.minute { fail Objection { message: given_up } }
+  if script.size <= @game.hour.minute {
+    fail Objection { message: given_up_words(loop_number, script.size) }
+  }
 
   replay = @game.replay(script, min(end, script.size))
-  if not replay.reports.is_empty() { @page.say("You retrace loop {loop_number}.") }
-  for report in replay.reports { narrate(edit @page, report) }
-  @page.blank()
+  @tell_retraced(loop_number, replay.reports)
   now = @game.hour.minute
   if replay.obstacle is some(obstacle) {
-    reason = obstacle_words(obstacle, script[now])
-    @page.say("The replay stops. At {clock_time(now)} in loop {loop_number} {reason}")
+    @page.say(stop_words(loop_number, now, script[now], obstacle))
   } else if now < end {
-    @page.say("That's all there is. {given_up}")
+    @page.say(ran_out_words(loop_number, script.size))
   }
+}
+
+fn Session.redo(edit self, loop_number: Int, chosen_end: Minute?) {
+  require 1 <= loop_number <= @game.earlier_loops.size
+
+  end = @end_of(:until(chosen_end else four_o_clock))
+  plan = @game.earlier_loops[loop_number - 1]
+  redo = @game.redo(plan, end)
+  @tell_retraced(loop_number, redo.reports)
+  match redo.end {
+    :refused(due, refusal) => @page.say(stop_words(loop_number, due, plan[due], :refused(refusal)))
+    :nothing_left => @page.say(ran_out_words(loop_number, plan.size))
+    :out_of_time => {
+      undone = undone_before(plan, @game.steps, end)
+      if not undone.is_empty() { @page.say(undone_words(loop_number, undone)) }
+    }
+  }
+}
+
+fn Session.tell_retraced(edit self, loop_number: Int, reports: [Report]) {
+  if not reports.is_empty() { @page.say("You retrace loop {loop_number}.") }
+  for report in reports { narrate(edit @page, report) }
+  @page.blank()
 }
 
 fn Session.reset(edit self) {

@@ -248,7 +248,7 @@ test "an event speaks of the mark that it leaves, since a later loop recalls tha
 }
 
 const verbs =
-  "go take use give talk tell close wait follow repeat reset recall look notes hint help"
+  "go take use give talk tell close wait follow repeat redo reset recall look notes hint help"
 
 const objects =
   "pip odile teddy dog ring knight sausage garden terrace curtains until 3:20 1 2 60 é"
@@ -281,7 +281,7 @@ const other_verbs = """
   go walk run enter wait z follow f repeat replay r look l examine x search inventory i map notes
   secrets timeline recall hint think help take get pick grab catch move untie free push kick break
   smash open use put tie mop wipe ice chill feed give show return talk ask speak pet tell warn
-  knight close shut draw north garden don't
+  knight close shut draw redo north garden don't
   """
 
 test "the hour and the game are given up by just the lines that ask for that" {
@@ -336,7 +336,7 @@ test "a loop's number in words isn't taken for four o'clock" {
 // The test of every verb is played in the first loop, when there's nothing to repeat.
 test "no replay costs the hour if it names another time, a length of time or loop four" {
   before = session_after("wait 60; wait 5")
-  verb = each("repeat", "replay", "r")
+  verb = each("repeat", "replay", "r", "redo")
   for line in lines_from(verb, "up loop 1 2 four until 3:02 3:20 3:60 minutes") {
     var session = copy before
     _ = session.respond(line)
@@ -522,4 +522,88 @@ test "one guest can be asked about another" {
   asked = reply("go terrace; ask odile about the colonel")
   expect asked == reply("go terrace; talk to odile")
   expect asked.starts_with("3:03") and asked.ends_with("-- 3:03 on the terrace, loop 1 --")
+}
+
+const three_errands =
+  "garden; tell teddy ring; terrace; tell odile letter; ballroom; tell ines rainbow"
+
+test "a redo catches up from a minute behind, where a repeat stops at once" {
+  expect reply("redo")
+    == "That isn't an hour that you've lived and left behind. -- 3:00 in the kitchen, loop 1 --"
+
+  script = "redo; go terrace; wait until 4:00; tell pip knight; repeat until 3:20"
+  expect reply(script).starts_with("The replay stops. At 3:01 in loop 1 you were in the garden")
+  text = reply("{script}; redo until 3:20")
+  expect text.starts_with("You retrace loop 1. 3:02 The garden. Teddy is here. 3:03 The terrace.")
+  expect text.contains("3:20 * Nobody rescues Admiral.")
+  expect text == reply("wait 1; go terrace; wait until 4:00; tell pip knight; repeat until 3:20")
+}
+
+test "a redo runs each errand late, and can save the tower" {
+  fallen = "{learn_everything}; {three_errands}; wait 4:00"
+  expect reply(fallen).ends_with("-- 3:00 in the kitchen, loop 3 --")
+  text = reply("{fallen}; tell pip knight; redo 2")
+  expect text.contains("3:03 Again, warning Teddy")
+  expect text.contains("3:05 Again, telling Odile")
+  expect text.contains("3:07 Again, promising Ines")
+  expect text.ends_with("{frame.the_end} -- 4:00 in the ballroom, loop 3 --")
+  expect not text.contains("Left undone")
+}
+
+test "a redo lists what it had no time for, and the next one carries on from there" {
+  script = "{learn_everything}; {three_errands}; reset; tell pip knight; redo until 3:04"
+  expect reply(script).ends_with("Left undone from loop 2: 3:03. -- 3:04 on the terrace, loop 3 --")
+
+  ending = "That's all there is. You gave up on loop 2 at 3:06. -- 3:07 in the ballroom, loop 3 --"
+  text = reply("{script}; redo")
+  expect text.contains("telling Odile") and text.contains("promising Ines")
+  expect text.ends_with(ending) and not text.contains("Teddy")
+  expect reply("{script}; redo; redo") == ending
+  expect reply("{script}; redo; reset; recall").contains("3:04 told Odile about the letter")
+}
+
+test "a redo counts a use as a gift, and one sausage as only the first of two" {
+  first = "take sausage; go terrace; give sausage to dog; go kitchen; take sausage; reset"
+  text = reply("{first}; take sausage; go terrace; use sausage; redo")
+  expect text.starts_with("You retrace loop 1. 3:05 The ballroom.")
+  expect text.ends_with(
+    "3:07 Again, pocketing a sausage. The Colonel leaves for the garden. "
+      + "That's all there is. You gave up on loop 1 at 3:07. -- 3:07 in the kitchen, loop 2 --"
+  )
+}
+
+const chat_with_odile = "go ballroom; go terrace; talk to odile; wait until 4:00"
+
+test "a redo keeps to the old route, and not the one that GO would take" {
+  text = reply("{chat_with_odile}; redo until 3:03")
+  expect text.contains("3:01 The ballroom.") and not text.contains("garden")
+  expect text == reply("{chat_with_odile}; repeat until 3:03")
+}
+
+test "at four, what's left undone comes after the tower and before the waking or the closing words" {
+  expect reply("{chat_with_odile}; redo until 3:03; reset; wait until 3:59; redo 1").ends_with(
+    "Admiral bolting with the table. Left undone from loop 1: 3:02. {frame.waking(4)} "
+      + "3:00 The kitchen. Pip is here. -- 3:00 in the kitchen, loop 4 --"
+  )
+
+  chats = "cellar; take ice; library; take coffee; reset"
+  stood = reply("{chats}; {learn_everything}; tell pip knight; {three_errands}; wait 3:59; redo 1")
+  expect stood.starts_with("You retrace loop 1. 4:00 The gong.")
+  expect stood.contains(
+    "Left undone from loop 1: 3:01, 3:03. The tower stands, and there is nobody"
+  )
+}
+
+test "a redo stops at an errand that's refused, and gives that errand's own time" {
+  expect reply("{chat_with_odile}; wait until 3:16; redo").ends_with(
+    "The replay stops. At 3:02 in loop 1 you talked to Odile. Odile isn't here. "
+      + "-- 3:18 on the terrace, loop 2 --"
+  )
+}
+
+test "a redo takes the old loop's last step, wherever the gong then took you" {
+  for last in ["wait 1", "garden"] {
+    game = session_after("wait 59; {last}; redo").game
+    expect game.earlier_loops[1] == game.earlier_loops[0]
+  }
 }

@@ -46,6 +46,7 @@ pub table Help | usage: Str          | meaning: Str {
   follow       | "follow GUEST"      | "Until you see something new, for ten minutes at most. Or FOLLOW PIP UNTIL 3:20."
   repeat       | "repeat until 3:20" | "Do what you did last loop, from this minute until then."
   repeat_loop  | "repeat 2"          | "The same for loop 2. Add a time to stop early."
+  redo         | "redo until 3:20"   | "Like REPEAT, for when you've changed something. It catches up on last loop's errands, which are all but its walks and waits, and skips those that you've done."
   reset        | "reset"             | "Give up on this hour, and wake at three."
   look         | "look"              | "Or LOOK AT ODILE, INVENTORY or MAP. These take no time."
   notes        | "notes"             | "The secrets that you know. TIMELINE lists what you've seen."
