@@ -14,7 +14,7 @@ pub type Command =
   | wait(Span)
   | follow(Guest, Span)
   | repeat(loop_number: Int?, end: Minute?)
-  | redo(loop_number: Int?, end: Minute?)
+  | redo(loop_number: Int?, end: Minute?, without: List<Minute>)
   | reset
   | look
   | examine(List<Text>)
@@ -297,8 +297,30 @@ fn repeat(words: [Text]) -> Command {
 
 fn redo(words: [Text]) -> Command {
   (loop_number, rest) = split_loop(words)
-  if rest.is_empty() { return :redo(loop_number, none) }
-  :redo(loop_number, end_time(rest) else fail Confusion.which_redo)
+  (without, ending) = split_without(rest) else fail Confusion.which_redo
+  if ending.is_empty() { return :redo(loop_number, none, without) }
+  :redo(loop_number, end_time(ending) else fail Confusion.which_redo, without)
+}
+
+// Reads any "without 3:00 and 3:04". Returns its times, and the words before or after it. Returns
+// none if it can't be read, or has words on both sides.
+fn split_without(words: [Text]) -> (List<Minute>, [Text])? {
+  at = words.find("without") else return ([], words)
+  after = words[at + 1..]
+  stop = after.find_where(word => word is "up" | "until" | "till" | "to")
+    else return (try time_list(after), words[..at])
+  if at == 0 { (try time_list(after[..stop]), after[stop..]) } else { none }
+}
+
+// Reads one or more times. An "and" has to stand between two of them.
+fn time_list(words: [Text]) -> List<Minute>? {
+  var times = List<Minute>(), is_after_time = false
+  for word in words {
+    if not (is_after_time and word == "and") { times.push(try parse_time(word)) }
+    is_after_time = word != "and"
+  }
+
+  if is_after_time { times } else { none }
 }
 
 fn recall(words: [Text]) -> Command {

@@ -28,6 +28,12 @@ test parse {
   "repeat last loop"                      => :repeat(none, none)
   "repeat the loop 2 up until 3.20"       => :repeat(2, 20)
   "replay loop 2 until four"              => :repeat(2, 60)
+  "redo"                                  => :redo(none, none, [])
+  "Redo loop 2 without 3:04."             => :redo(2, none, [4])
+  "redo 3:20 without 3.04"                => :redo(none, 20, [4])
+  "redo without 3:04 3:20"                => :redo(none, none, [4, 20])
+  "redo without 3:09, 3:04, and 3:04"     => :redo(none, none, [9, 4, 4])
+  "redo 1 without 3:04 up to four"        => :redo(1, 60, [4])
 }
 
 test "a line that isn't understood says what's missing" {
@@ -42,4 +48,22 @@ test "a line that isn't understood says what's missing" {
   expect parse("tell pip a joke") fails :which_secret
   expect parse(each("wait 0", "wait 61", "wait until", "wait until 20", "wait 4:01")) fails :when
   expect parse(each("repeat until 20", "repeat 1 2", "repeat until 5:00")) fails :which_hour
+}
+
+test "a redo has one time to stop and one list of times, and nothing else" {
+  line = each(
+    "redo 3:10 without 3:04 until 3:20",
+    "redo up without 3:04 to 3:20",
+    "redo until without 3:04 3:20",
+    "redo without 3:04 until 3:20 3:06",
+    "redo without 3:04 until 3:20 without 3:06",
+    "redo without 3:04 and until 3:20",
+    "redo without 3:04 and and 3:06",
+    "redo without 3:04,3:06",
+    "redo without 3:04 and four",
+    "redo without 3:04 up 3:20",
+    "redo without 3:04 loop 2",
+  )
+
+  expect parse(line) fails :which_redo
 }

@@ -6,7 +6,9 @@ import ./house { Room }
 import ./minutes { Minute, four_o_clock }
 import ./narrator { as_remembered }
 
-pub fn is_errand(step: Step) -> Bool { step.action is not :wait | :go(_) }
+pub fn has_errand_at(steps: [Step], minute: Int) -> Bool {
+  steps.get(minute) is some(step) and step.action is not :wait | :go(_)
+}
 
 fn times_taken(steps: [Step], action: Action) -> Int {
   steps.count(step => as_remembered(step.action) == as_remembered(action))
@@ -14,8 +16,9 @@ fn times_taken(steps: [Step], action: Action) -> Int {
 
 // An action that has been taken twice has done the plan's first two errands with that action.
 fn is_undone(plan: [Step], taken: [Step], minute: Int) -> Bool {
-  step = plan.get(minute) else return false
-  is_errand(step) and times_taken(taken, step.action) <= times_taken(plan[..minute], step.action)
+  if not has_errand_at(plan, minute) { return false }
+  action = plan[minute].action
+  times_taken(taken, action) <= times_taken(plan[..minute], action)
 }
 
 // The times of the errands from before `end` that are still to do, in order.

@@ -10,10 +10,13 @@ import ./turns { Sight, Turn, opening_sights, take_turn }
 // An action, and the room that it was begun in. A loop has one for each minute.
 pub data Step { room: Room, action: Action }
 
+pub data ErrandId { loop_number: Int, minute: Int }
+
 pub type Game {
   pub readonly hour: Hour = Hour {},
   pub readonly steps: List<Step> = [],
   pub readonly earlier_loops: List<List<Step>> = [],
+  pub readonly left_out: Set<ErrandId> = Set(),  // of every redo, until the next waking
   pub readonly narrator: Narrator,
 }
   claim @steps.size == @hour.minute
@@ -131,6 +134,7 @@ pub fn Game.wake(edit self) -> Report {
 
   if not @steps.is_empty() { @earlier_loops.push(replace(edit @steps, [])) }
   @hour = Hour {}
+  @left_out = Set()
   @narrator.begin_loop()
   @narrator.witness(:wait, Turn { hour: @hour, deed: none, sights: opening_sights() })
 }
@@ -253,6 +257,23 @@ pub fn Game.replay(edit self, script: [Step], end: Minute) -> Replay {
   }
 
   Replay { reports, obstacle: none }
+}
+
+pub fn Game.leave_out(edit self, loop_number: Int, times: [Minute]) {
+  for minute in times { @left_out.add(ErrandId { loop_number, minute }) }
+}
+
+// An earlier loop's steps, with a wait in place of each errand that's left out.
+pub fn Game.plan(self, loop_number: Int) -> List<Step> {
+  require 1 <= loop_number <= @earlier_loops.size
+
+  var plan = List<Step>()
+  for minute, step in @earlier_loops[loop_number - 1] {
+    is_left_out = @left_out.has(ErrandId { loop_number, minute })
+    plan.push(if is_left_out { Step { ..step, action: :wait } } else { step })
+  }
+
+  plan
 }
 
 // Why a redo ended. An errand that was refused is named by its time in the earlier loop.

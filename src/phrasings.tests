@@ -78,6 +78,51 @@ test "FOUR reads as 4:00 straight after UNTIL, TILL or TO, and anywhere else get
   expect misread == []
 }
 
+test "a redo reads a loop and a time to stop as a repeat does" {
+  misread = lines_from("", words_of_time).filter(words => {
+    reading("redo {words}") != match reading("repeat {words}") {
+      :understood(:repeat(chosen, end)) => :understood(:redo(chosen, end, []))
+      else => :refused(:which_redo)
+    }
+  })
+
+  expect misread == []
+}
+
+// A plain model of a list that has just the times 3:04 and 3:06.
+fn listed_times(list: Str) -> List<Minute>? {
+  var times = List<Minute>()
+  for part in list.split_text("and") {
+    if part.is_blank() { return none }
+    for word in part.words() {
+      times.push(match word {
+        "3:04" => 4
+        "3:06," => 6
+        else => return none
+      })
+    }
+  }
+
+  times
+}
+
+test "every time after WITHOUT belongs to it, on either side of the time to stop" {
+  stop = each("until 3:20", "till 3:20", "to 3:20", "up until 3:20")
+  for list in lines_from("", "3:04 3:06, and without four 4 pip") {
+    for (line, end) in [
+      ("redo 2 {stop} without {list}", Minute.of(20)),
+      ("redo 2 without {list} {stop}", Minute.of(20)),
+      ("redo 2 without {list}", none),
+    ] {
+      if listed_times(list) is some(times) {
+        expect parse(line) == :redo(2, end, times)
+      } else {
+        expect parse(line) fails :which_redo
+      }
+    }
+  }
+}
+
 // In "the last 4", the number is a count.
 fn names_loop(line: Str, chosen: Int?) -> Bool {
   if line.words().has("4") { chosen == 4 and not line.contains("last") } else { chosen is none }

@@ -2,7 +2,7 @@
 import ./actions { Action, Refusal }
 import ./commands { Command, Confusion, Span }
 import ./endings { fall, fates }
-import ./errands { undone_before }
+import ./errands { has_errand_at, undone_before }
 import ./game { Game, hour_after }
 import ./hints { hint }
 import ./hour { Guest, Hour }
@@ -15,7 +15,9 @@ import ./page { Page }
 import ./prose { narrate }
 import ./story/frame
 import ./story/refusal_words { refusal_words }
-import ./story/step_words { given_up_words, ran_out_words, stop_words, undone_words }
+import ./story/step_words {
+  given_up_words, no_errand_words, ran_out_words, stop_words, undone_words,
+}
 import ./turns { step_after }
 
 // A plain `wait` or `follow` gives up after this many minutes, so that a quiet room or a familiar
@@ -78,7 +80,7 @@ spec fn furthest_minute(command: Command, hour: Hour) -> Int {
     :act(_) | :head(_) => hour.minute + 1
     :walk(goal) => hour.minute + hour.room.distance(goal)
     :wait(span) | :follow(_, span) => asked_end(span, hour.minute)
-    :repeat(_, end) | :redo(_, end) => end else 60
+    :repeat(_, end) | :redo(_, end, _) => end else 60
     else => hour.minute
   }
 }
@@ -104,7 +106,7 @@ spec fn costs_what_it_asks(command: Command, before: Game, after: Game) -> Bool 
       | :wait(_)
       | :follow(_, _)
       | :repeat(_, _)
-      | :redo(_, _) {
+      | :redo(_, _, _) {
     return identical(after, before)
   }
 
@@ -141,7 +143,7 @@ fn Session.obey(edit self, command: Command) {
     :wait(span) => @wait(span)
     :follow(guest, span) => @follow(guest, span)
     :repeat(chosen, end) => @repeat(@earlier_loop(chosen), end)
-    :redo(chosen, end) => @redo(@earlier_loop(chosen), end)
+    :redo(chosen, end, without) => @redo(@earlier_loop(chosen), end, without)
     :reset => @reset()
     :look => looking.look_around(edit @page, @game.hour)
     :examine(words) => looking.examine(edit @page, words)
@@ -300,11 +302,18 @@ fn Session.repeat(edit self, loop_number: Int, chosen_end: Minute?) {
   }
 }
 
-fn Session.redo(edit self, loop_number: Int, chosen_end: Minute?) {
+fn Session.redo(edit self, loop_number: Int, chosen_end: Minute?, without: [Minute]) {
   require 1 <= loop_number <= @game.earlier_loops.size
 
   end = @end_of(:until(chosen_end else four_o_clock))
-  plan = @game.earlier_loops[loop_number - 1]
+  for time in without {
+    if not has_errand_at(@game.earlier_loops[loop_number - 1], time) {
+      fail Objection { message: no_errand_words(loop_number, time) }
+    }
+  }
+
+  @game.leave_out(loop_number, without)
+  plan = @game.plan(loop_number)
   redo = @game.redo(plan, end)
   @tell_retraced(loop_number, redo.reports)
   match redo.end {

@@ -1,5 +1,7 @@
 import random
+import ./game { Step }
 import ./phrasings { lines_from }
+import ./story/deed_words { deed_words }
 import ./story/room_words { room_description }
 
 // Plays commands that are separated by semicolons, and returns the last reply on one line.
@@ -251,7 +253,7 @@ const verbs =
   "go take use give talk tell close wait follow repeat redo reset recall look notes hint help"
 
 const objects =
-  "pip odile teddy dog ring knight sausage garden terrace curtains until 3:20 1 2 60 é"
+  "pip odile teddy dog ring knight sausage garden terrace curtains until without 3:20 1 2 60 é"
 
 test "any muddle of commands gets an answer that fits the screen" (seed: u64) {
   var rng = random.new(seed), session = Session()
@@ -606,4 +608,82 @@ test "a redo takes the old loop's last step, wherever the gong then took you" {
     game = session_after("wait 59; {last}; redo").game
     expect game.earlier_loops[1] == game.earlier_loops[0]
   }
+}
+
+const win = "{learn_everything}; tell pip knight; {three_errands}; wait 4:00; reset"
+
+test "an errand that's left out stays out until you wake" {
+  script = "{win}; redo without 3:00 until 3:10"
+  text = reply(script)
+  expect text.starts_with("You retrace loop 2. 3:01 * Pip is still here.")
+  expect text.contains("3:03 Again, warning Teddy")
+  expect text.contains("3:05 Again, telling Odile")
+  expect text.contains("3:07 Again, promising Ines")
+  expect text.ends_with("-- 3:10 in the ballroom, loop 3 --") and not text.contains("Left undone")
+
+  later = "{script}; redo until 3:30"
+  expect reply(later).contains("3:23 * No sign this time of Pip challenging Odile.")
+  expect session_after(later).game.steps[10..] == [Step { room: :ballroom, action: :wait }; 20]
+  expect reply("{later}; reset; redo 2 until 3:01").contains("3:01 Again, knighting Pip")
+  expect reply("{later}; redo; redo 2 until 3:01").contains("3:01 Again, knighting Pip")
+}
+
+test "a redo doesn't search for a guest, and goes on if an errand only turns out differently" {
+  script = "{win}; wait until 3:05; redo"
+  expect reply(script)
+    == "The replay stops. At 3:00 in loop 2 you told Pip about the knight. Pip isn't here. "
+      + "-- 3:05 in the kitchen, loop 3 --"
+
+  text = reply("{script}; redo until 3:15 without 3:00")
+  fished_out = deed_words(:point_out_ring).full.replace("\n", " ")
+  expect text.contains("3:07 * {fished_out} (Last time: warning Teddy about the ring.)")
+  expect text.contains("3:09 Again, telling Odile") and text.contains("3:11 Again, promising Ines")
+  expect text.ends_with("-- 3:15 in the ballroom, loop 3 --")
+}
+
+test "a redo that's refused leaves nothing out" {
+  advice = "Try REDO, REDO UNTIL 3:20, or REDO LOOP 2 WITHOUT 3:04."
+  var script = Text(win)
+  for (line, refusal) in [
+    ("3:00 and 3:01", "You ran no errand at 3:01 in loop 2. RECALL 2 lists what you did."),
+    ("3:00 4:00 3:01", "You ran no errand at 4:00 in loop 2. RECALL 2 lists what you did."),
+    ("3:00 until 3:00", "It's 3:00 already. The only way back is to RESET."),
+    ("3:01 until 3:00", "It's 3:00 already. The only way back is to RESET."),
+    ("", advice),
+    ("pip", advice),
+  ] {
+    script.add("; redo without {line}")
+    expect reply(script) == "{refusal} -- 3:00 in the kitchen, loop 3 --"
+  }
+
+  expect reply("{script}; redo four") == "{advice} -- 3:00 in the kitchen, loop 3 --"
+  expect reply("{script}; redo four; redo until 3:01").contains("3:01 Again, knighting Pip")
+}
+
+test "an errand is left out even by a redo that takes no step, and of its own loop alone" {
+  script = "take towel; reset; take sausage; reset; wait 1; redo without 3:00"
+  ending = "That's all there is. You gave up on loop 2 at 3:01. -- 3:01 in the kitchen, loop 3 --"
+  expect reply(script) == ending and reply("{script}; redo") == ending
+  expect reply("{script}; redo 1; i").starts_with("You have a tea towel.")
+
+  stopped = "{win}; wait until 3:05; redo without 3:02"
+  expect reply(stopped).starts_with("The replay stops.")
+  expect reply("{stopped}; redo without 3:00").contains("3:08 Again, telling Odile")
+}
+
+test "what you've done counts toward the errands that aren't left out" {
+  chats = "talk pip; wait 1; talk pip; reset; talk pip"
+  expect reply("{chats}; redo; reset; recall").count("talked to Pip") == 2
+  expect reply("{chats}; redo without 3:00; reset; recall").count("talked to Pip") == 1
+}
+
+test "REPEAT and RECALL still have an errand that's left out of REDO" {
+  script = "wait 1; take towel; reset; redo without 3:01 until 3:01"
+  expect reply("{script}; recall").contains("3:01 took hold of a tea towel")
+  expect reply("{script}; repeat; i").starts_with("You have a tea towel.")
+}
+
+test "HELP explains REDO, and when to choose it" {
+  expect reply("help").contains("redo until 3:20 Like REPEAT, for when you've changed something.")
+  expect reply("help").contains("redo without 3:04 Leave out the errand")
 }

@@ -37,3 +37,8 @@ pub fn ran_out_words(loop_number: Int, minute: Minute) -> Text {
 pub fn undone_words(loop_number: Int, times: [Minute]) -> Text {
   "Left undone from loop {loop_number}: {times.map(time => clock_time(time)).join(", ")}."
 }
+
+pub fn no_errand_words(loop_number: Int, minute: Minute) -> Text {
+  "You ran no errand at {clock_time(minute)} in loop {loop_number}. "
+    + "RECALL {loop_number} lists what you did."
+}
