@@ -137,7 +137,7 @@ fn news(diary: [Entry], now: Entry) -> List<Sight> {
   })
 }
 
-table is_same_action(one: Action, other: Action) -> Bool {
+pub table is_same_action(one: Action, other: Action) -> Bool {
   :use(used)      | :give(given, _) => used == given
   :give(given, _) | :use(used)      => used == given
   _               | _               => one == other

@@ -11,7 +11,8 @@ import ./house { Direction, Room }
 import ./minutes { Minute, clock_time, parse_time }
 import ./page { Page }
 import ./playthroughs {
-  Entry, check_minute, flattened, has_learned, has_seen, is_quiet, next_entry, waking,
+  Entry, check_minute, flattened, has_learned, has_seen, is_quiet, is_same_action, next_entry,
+  waking,
 }
 import ./session { Session }
 import ./story/frame
@@ -24,6 +25,7 @@ data Model {
   hour: Hour = Hour {},
   steps: List<Step> = [],
   loops: List<List<Step>> = [],
+  left_out: List<(Int, Int)> = [],  // each is a loop's number and a minute
   diary: List<Entry> = [],
   remarks: List<Text> = [],  // what the present reply should say, besides the story
 }
@@ -102,7 +104,7 @@ fn Model.follow(edit self, guest: Guest, span: Span) {
   while @hour.minute < end {
     gap = @hour.room.distance(@hour.place_of(guest))
     goal = take_turn(@hour, :wait).hour.place_of(guest)
-    expect @act(if goal == @hour.room { :wait } else { :go(@hour.room.toward(goal)) })
+    expect @act(@make_for(goal))
 
     // The guest never gets further ahead, unless the gong calls the caterer away.
     expect @hour.minute == 60 or @hour.room.distance(@hour.place_of(guest)) <= gap
@@ -145,6 +147,73 @@ fn Model.repeat(edit self, chosen: Int?, chosen_end: Minute?) {
   }
 }
 
+fn errand_times(script: [Step]) -> List<Int> {
+  List
+    .filled_by(script.size, time => time)
+    .filter(time => script[time].action is not :wait | :go(_))
+}
+
+// Each step of this loop crosses off the first errand like it.
+fn Model.errands_left(self, number: Int) -> List<Int> {
+  script = @loops[number - 1]
+  var left = errand_times(script).filter(time => not @left_out.has((number, time)))
+  for step in @steps {
+    if left.find_where(time => is_same_action(script[time].action, step.action)) is some(at) {
+      _ = left.remove(at)
+    }
+  }
+
+  left
+}
+
+fn Model.make_for(self, goal: Room) -> Action {
+  if goal == @hour.room { :wait } else { :go(@hour.room.toward(goal)) }
+}
+
+fn Model.redo(edit self, chosen: Int?, chosen_end: Minute?, without: [Minute]) {
+  number = chosen else @loops.size
+  script = @loops.get(number - 1) else {
+    @remarks.push("That isn't an hour that you've lived and left behind.")
+    return
+  }
+
+  end = @end_of(:until(chosen_end else 60)) else return
+  if without.first_where(time => not errand_times(script).has(time)) is some(idle) {
+    @remarks.push("You ran no errand at {clock_time(idle)} in loop {number}.")
+    @remarks.push("RECALL {number} lists what you did.")
+    return
+  }
+
+  for time in without { @left_out.push((number, time)) }
+  start = @hour.minute
+  for now in start..end {
+    action = if @errands_left(number).first() is some(due) and due <= now {
+      errand = script[due]
+      if errand.room == @hour.room and @refusal(errand.action) is some(refusal) {
+        @remarks.push("The replay stops. At {clock_time(due)} in loop {number} you")
+        @remarks.push("{action_words(errand.action)}. {refusal_words(refusal)}")
+        return
+      }
+
+      if errand.room == @hour.room { errand.action } else { @make_for(errand.room) }
+    } else if script.get(now) is some(step) {
+      @make_for(if step.action is :go(room) { room } else { step.room })
+    } else {
+      @remarks.push("That's all there is.")
+      @remarks.push("You gave up on loop {number} at {clock_time(script.size)}.")
+      return
+    }
+
+    if now == start { @remarks.push("You retrace loop {number}.") }
+    expect @act(action)
+  }
+
+  late = @errands_left(number).filter(time => time < end).map(time => clock_time(time))
+  if not late.is_empty() {
+    @remarks.push("Left undone from loop {number}: {late.join(", ")}.")
+  }
+}
+
 fn Model.reset(edit self) {
   if @hour.minute == 0 {
     @remarks.push("It's as three o'clock as it gets.")
@@ -157,6 +226,7 @@ fn Model.reset(edit self) {
 
 fn Model.wake(edit self) {
   @loops.push(replace(edit @steps, []))
+  @left_out.clear()
   @remarks.push(frame.waking(@loops.size + 1))
   @live(:wait, waking())
 }
@@ -174,6 +244,7 @@ fn Model.obey(edit self, command: Command) {
     :wait(span) => @wait(span)
     :follow(guest, span) => @follow(guest, span)
     :repeat(chosen, end) => @repeat(chosen, end)
+    :redo(chosen, end, without) => @redo(chosen, end, without)
     :reset => @reset()
     else => panic("the model has only the commands that take time")
   }
@@ -273,9 +344,18 @@ table typed(command: Command) -> Text {
   :head(way)                 => "{way}"
   :wait(span)                => "wait {typed_span(span)}"
   :follow(guest, span)       => "follow {guest} {typed_span(span)}"
-  :repeat(chosen, end)       => "repeat {chosen.map(number => "{number}") else ""} {end.map(at => typed_span(:until(at))) else ""}"
+  :repeat(chosen, end)       => "repeat {typed_replay(chosen, end)}"
+  :redo(chosen, end, times)  => "redo {typed_replay(chosen, end)} {typed_without(times)}"
   :reset                     => "reset"
   else                       => panic("the model has only the commands that take time")
+}
+
+fn typed_replay(chosen: Int?, end: Minute?) -> Text {
+  "{chosen.map(number => "{number}") else ""} {end.map(at => typed_span(:until(at))) else ""}"
+}
+
+fn typed_without(times: [Minute]) -> Text {
+  if times.is_empty() { "" } else { "without {times.map(time => clock_time(time)).join(", ")}" }
 }
 
 table typed_span(span: Span) -> Text {
@@ -302,10 +382,21 @@ fn any_span(now: Minute, edit rng: random.Rng) -> Span {
 // Waiting and walking are typed as other commands, and Admiral can't be given to himself in words.
 const deeds = every_action().filter(action => action is not :wait | :go(_) | :give(:dog, :admiral))
 
+// It mostly leaves out nothing, or real errands.
+fn any_redo(model: Model, edit rng: random.Rng) -> Command {
+  chosen: Int? = if rng.below(2) == 0 { none } else { rng.below(model.loops.size + 2) }
+  script = model.loops.get((chosen else model.loops.size) - 1) else []
+  times = errand_times(script) + [rng.below(61)]
+  var without = List<Minute>()
+  while rng.below(3) == 0 { without.push(pick(times, edit rng)) }
+  end: Minute? = if rng.below(4) == 0 { none } else { any_minute(model.hour.minute, edit rng) }
+  :redo(chosen, end, without)
+}
+
 fn any_command(model: Model, edit rng: random.Rng) -> Command {
   now = model.hour.minute
   possible = deeds.filter(action => model.refusal(action) is none)
-  match rng.below(20) {
+  match rng.below(24) {
     0..=4 if not possible.is_empty() => :act(pick(possible, edit rng))
     0..=5 => :act(pick(deeds, edit rng))
     6..=7 => :walk(pick(Room.all, edit rng))
@@ -316,6 +407,7 @@ fn any_command(model: Model, edit rng: random.Rng) -> Command {
       chosen: Int? = if rng.below(2) == 0 { none } else { rng.below(model.loops.size + 2) }
       :repeat(chosen, if rng.below(4) == 0 { none } else { any_minute(now, edit rng) })
     }
+    19..=22 => any_redo(model, edit rng)
     else => :reset
   }
 }
@@ -347,5 +439,21 @@ test "an event that's missing in two minutes running is recalled in both" {
 test "every reply is what a plain model of the game expects" (seed: u64) {
   var rng = random.new(seed), sitting = Sitting()
   for line in pick(openings, edit rng).split(';') { sitting.enter(commands.parse(line)) }
-  for _ in 0..100 { sitting.enter(any_command(sitting.model, edit rng)) }
+  for _ in 0..120 { sitting.enter(any_command(sitting.model, edit rng)) }
+}
+
+test "from three o'clock, REDO prints the very lines that REPEAT does" (seed: u64) {
+  var rng = random.new(seed), sitting = Sitting()
+  for line in pick(openings, edit rng).split(';') { sitting.enter(commands.parse(line)) }
+  for _ in 0..30 { sitting.enter(any_command(sitting.model, edit rng)) }
+  sitting.enter(:reset)
+
+  for index, script in sitting.model.loops {
+    for end in [none, Minute.of(script.size), Minute.of(rng.below(61))] {
+      var redone = copy sitting.session, repeated = copy sitting.session
+      words = typed_replay(index + 1, end)
+      expect redone.respond("redo {words}") == repeated.respond("repeat {words}")
+      expect redone == repeated
+    }
+  }
 }
