@@ -1,6 +1,6 @@
 // The loops: the hour that's being lived, the steps taken in each, and what's remembered.
 import ./actions { Action, Refusal, attempt }
-import ./errands { next_move }
+import ./errands { is_next_errand, keeps_to_plan, next_move, owes_none_before }
 import ./hour { Hour, Secret }
 import ./house { Room }
 import ./minutes { Minute }
@@ -99,6 +99,7 @@ pub fn Game.loop_number(self) -> Int { @earlier_loops.size + 1 }
 // Begins the hour. A loop in which nothing was done isn't counted.
 pub fn Game.wake(edit self) -> Report {
   claim @hour == Hour {}
+  claim @left_out.is_empty()
   claim every sight in old @narrator.memory.seen { @narrator.memory.seen.has(sight) }
 
   // No secret is lost in sleep, and none is gained.
@@ -260,12 +261,27 @@ pub fn Game.replay(edit self, script: [Step], end: Minute) -> Replay {
 }
 
 pub fn Game.leave_out(edit self, loop_number: Int, times: [Minute]) {
+  claim every id: ErrandId {
+    @left_out.has(id)
+      == ((old @left_out).has(id)
+        or (id.loop_number == loop_number and any time in times { time == id.minute }))
+  }
+
   for minute in times { @left_out.add(ErrandId { loop_number, minute }) }
 }
 
 // An earlier loop's steps, with a wait in place of each errand that's left out.
 pub fn Game.plan(self, loop_number: Int) -> List<Step> {
   require 1 <= loop_number <= @earlier_loops.size
+
+  claim result.size == @earlier_loops[loop_number - 1].size
+  claim every minute, step in @earlier_loops[loop_number - 1] {
+    if @left_out.has(ErrandId { loop_number, minute }) {
+      result[minute] == Step { room: step.room, action: :wait }
+    } else {
+      result[minute] == step
+    }
+  }
 
   var plan = List<Step>()
   for minute, step in @earlier_loops[loop_number - 1] {
@@ -285,19 +301,60 @@ pub data Redo { reports: List<Report>, end: RedoEnd }
 pub fn Game.redo(edit self, plan: [Step], end: Minute) -> Redo {
   require @hour.minute <= end
 
+  claim succeeds
+  claim old @hour.minute <= @hour.minute <= end and @steps[..old @hour.minute] == old @steps
+  claim @earlier_loops == old @earlier_loops
+
+  // It runs only the plan's errands, in order, never early, and never one that's done.
+  claim every minute in old @hour.minute..@hour.minute {
+    keeps_to_plan(plan, @steps[..minute], @steps[minute])
+  }
+
+  // It only ends early at an errand that's refused in its room, or with nothing left of the plan.
+  claim if succeeds {
+    (result.end is :out_of_time) == (@hour.minute == end) and match result.end {
+      :out_of_time => true
+      :nothing_left => plan.size <= @hour.minute and owes_none_before(plan, @steps, plan.size)
+      :refused(due, refusal) => is_next_errand(plan, @steps, due)
+        and plan[due].room == @hour.room
+        and @refusal(plan[due].action) == refusal
+    }
+  }
+
+  // From three, with nothing left out, it takes the very steps that a replay does.
+  claim if old @hour.minute == 0 and (old @earlier_loops).has(plan) {
+    @steps == plan[..min(end, plan.size)]
+  }
+
+  // Each step that it takes has its report, in order, just as if the player had typed it.
+  claim if succeeds {
+    telling(old @hour, old @narrator, @steps[old @hour.minute..]) is some(told)
+      and identical(told.narrator, @narrator)
+      and identical(told.reports, result.reports)
+  }
+
   var reports = List<Report>()
   while @hour.minute < end {
-    match next_move(plan, @steps, @hour.room) {
-      :errand(due) => {
-        if @refusal(plan[due].action) is some(refusal) {
-          return Redo { reports, end: :refused(due, refusal) }
-        }
+    invariant old @hour.minute <= @hour.minute <= end
+    invariant telling(old @hour, old @narrator, @steps[old @hour.minute..]) is some(told)
+      and told.hour == @hour
+      and identical(told.narrator, @narrator)
+      and identical(told.reports, reports)
+    invariant if old @hour.minute == 0 and (old @earlier_loops).has(plan) {
+      @hour.minute <= plan.size and @steps == plan[..@hour.minute]
+    }
 
-        reports.push(@act(plan[due].action))
+    action = match next_move(plan, @steps, @hour.room) {
+      :errand(due) if @refusal(plan[due].action) is some(refusal) => return Redo {
+        reports,
+        end: :refused(due, refusal),
       }
-      :travel(action) => reports.push(@act(action))
+      :errand(due) => plan[due].action
+      :travel(walk_or_wait) => walk_or_wait
       :nothing_left => return Redo { reports, end: :nothing_left }
     }
+
+    reports.push(@act(action))
   }
 
   Redo { reports, end: :out_of_time }

@@ -2,8 +2,8 @@
 import ./actions { Action, Refusal }
 import ./commands { Command, Confusion, Span }
 import ./endings { fall, fates }
-import ./errands { has_errand_at, undone_before }
-import ./game { Game, hour_after }
+import ./errands { has_errand_at, keeps_to_plan, undone_before }
+import ./game { ErrandId, Game, hour_after }
 import ./hints { hint }
 import ./hour { Guest, Hour }
 import ./house { Room }
@@ -304,6 +304,30 @@ fn Session.repeat(edit self, loop_number: Int, chosen_end: Minute?) {
 
 fn Session.redo(edit self, loop_number: Int, chosen_end: Minute?, without: [Minute]) {
   require 1 <= loop_number <= @game.earlier_loops.size
+
+  // A line that's refused leaves nothing out.
+  claim if fails { identical(@game, old @game) }
+  claim fails
+    == ((chosen_end else 60) <= old @game.hour.minute or any time in without {
+      (old @game.earlier_loops)[loop_number - 1].get(time)?.action is none | some(:wait | :go(_))
+    })
+
+  claim if succeeds {
+    every minute in without { @game.left_out.has(ErrandId { loop_number, minute }) }
+  }
+
+  // It keeps to the chosen loop, less all that's left out of it.
+  claim @game.earlier_loops == old @game.earlier_loops
+  claim (old @game.steps).is_prefix_of(@game.steps)
+  claim if succeeds { @game.hour.minute <= (chosen_end else 60) }
+  claim every minute in old @game.hour.minute..@game.hour.minute {
+    keeps_to_plan(@game.plan(loop_number), @game.steps[..minute], @game.steps[minute])
+  }
+
+  claim if succeeds and old @game.hour.minute == 0 and @game.left_out.is_empty() {
+    chosen = @game.earlier_loops[loop_number - 1]
+    @game.steps == chosen[..min(chosen_end else 60, chosen.size)]
+  }
 
   end = @end_of(:until(chosen_end else four_o_clock))
   for time in without {
