@@ -50,11 +50,7 @@ pub proof fn an_errand_settles_only_itself(plan: [Step], taken: [Step], due: Int
   require is_next_errand(plan, taken, due)
   claim is_owed(plan, taken + [plan[due]], time) == (is_owed(plan, taken, time) and time != due)
 
-  if 0 <= time < plan.size {
-    tally_grows(plan, time, due)
-    tally_grows(plan, due, time)
-    done_are_counted(plan, taken, due, plan[due].action)
-  }
+  if 0 <= time < plan.size { done_are_counted(plan, taken, due, plan[due].action) }
 }
 
 pub proof fn travel_settles_nothing(plan: [Step], taken: [Step], step: Step, time: Int) {
@@ -67,31 +63,13 @@ proof fn owed_when_in_step(plan: [Step], now: Int, time: Int) {
   require 0 <= now <= plan.size, 0 <= time < plan.size
   claim is_owed(plan, plan[..now], time)
     == (time >= now and plan[time].action is not :wait | :go(_))
-
-  tally_grows(plan, time, now)
-}
-
-proof fn tally_grows(plan: [Step], time: Int, end: Int) {
-  require 0 <= time < plan.size, 0 <= end <= plan.size
-  claim (tally(plan[..time], plan[time].action) < tally(plan[..end], plan[time].action))
-    == (time < end)
-
-  if time < end {
-    prove plan[..end] == plan[..time] + [plan[time]] + plan[time + 1..end]
-  } else {
-    prove plan[..time] == plan[..end] + plan[end..time]
-  }
 }
 
 proof fn done_are_counted(plan: [Step], taken: [Step], end: Int, action: Action) {
   require 0 <= end <= plan.size, owes_none_before(plan, taken, end), action is not :wait | :go(_)
   claim tally(plan[..end], action) <= tally(taken, action)
 
-  if end > 0 {
-    done_are_counted(plan, taken, end - 1, action)
-    prove plan[..end] == plan[..end - 1] + [plan[end - 1]]
-    prove not is_owed(plan, taken, end - 1)
-  }
+  if end > 0 { done_are_counted(plan, taken, end - 1, action) }
 }
 
 pub fn has_errand_at(steps: [Step], minute: Int) -> Bool {
