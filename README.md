@@ -16,6 +16,7 @@ It reads and prints whole lines. Nothing is saved when you quit.
 | `talk to pip`, `tell GUEST SECRET` | hear someone out, or use what you've learned |
 | `take sausage`, `use sausage`, `give sausage to dog` | meddle |
 | `repeat until 3:20`, `repeat 2` | do what you did last loop, or in loop 2, from this minute on |
+| `redo until 3:20`, `redo 2 without 3:04` | live that loop again with something changed |
 | `reset`, `sleep`, `wake` or `wake up`, alone on the line | wake at three without waiting for four |
 | `look`, `map`, `notes`, `timeline`, `recall`, `hint`, `help` | stop and think, which takes no time |
 | `quit` or `q`, alone on the line | leave the game |
@@ -31,7 +32,13 @@ The game picks the names out of a line, and doesn't guess at its grammar. For `t
 
 `talk` and `tell` go to the first guest that you name, so you can `ask odile about the colonel`.
 
-The narrator tells an event in full once, and after that in a phrase. A `*` marks what differs from last time. Here is the first puzzle, spoiled. Type `wait 1`, `go terrace` and `wait until 4:00`. Then, in the second loop, `tell pip knight` and `repeat until 3:20`:
+Choose `repeat` to take an earlier loop's very steps at their very minutes. It stops as soon as you're out of step. Choose `redo` when you've done something extra, or want to leave something out:
+- An *errand* is any step of that loop but a wait or a walk. `redo` runs the errands in order, at the times that `recall` lists or as soon after as it can walk to their rooms. In between, it makes for wherever the old loop was going.
+- It skips the errands that you've already done in this loop, by any command. Taking one sausage does only the first errand that took one, and using a thing counts as giving it.
+- `without 3:04 and 3:06`, before or after the time to stop, leaves those errands out of every `redo` of that loop until you next wake. Every time after `without` belongs to it, up to any `until`, `till` or `to`.
+- At your chosen time, or at four, it lists any earlier errands that are left undone. It stops sooner if the game refuses an errand, since it doesn't search or wait for a guest, or if you'd given up the old loop by then and no errand is left.
+
+The narrator tells an event in full once, and after that in a phrase. A `*` marks what differs from last time. Here is the first puzzle, spoiled. Type `go terrace` and `wait until 4:00`. Then, in the second loop, `tell pip knight` and `redo until 3:20`:
 
     You retrace loop 1.
     3:02   The garden. Teddy is here.
@@ -63,11 +70,15 @@ There are four secrets, seven ways for the tower to fall, several ways to save i
 - Taking, using or giving a thing has one of that thing's outcomes, and a gift has one in which its own guest gets it. What each outcome changes is only tested.
 
 **Replays**
-- A replay takes the earlier loop's steps in order, and takes none that the game would refuse. It runs to your chosen moment or the end of that loop, and stops short only at a step that's refused, or that was taken in another room.
+- A `repeat` takes the earlier loop's steps in order, and takes none that the game would refuse. It runs to your chosen moment or the end of that loop, and stops short only at a step that's refused, or that was taken in another room.
 - One that begins at 3:00 is never stopped.
+- While an errand is due that's neither done nor left out, a `redo` runs the earliest, or walks toward its room. Otherwise it only walks or waits. Running an errand makes that one done and no other, and a walk or a wait makes none done. Which way it goes with no errand due is only tested, once you're out of step.
+- A `redo` ends early only at the next errand, refused in its own room, or when the old loop has run out and no errand is left. The errands that it finds undone are just the earlier ones that are neither done nor left out, in order. Printing them, or why it stopped, is only tested.
+- `without` leaves out the errands that it names, and is refused if a time has none. Waking brings them all back. That nothing else does is only tested.
+- From 3:00, with nothing left out, a `redo` takes the same steps as a `repeat`. That it prints the same words is only tested.
 
 **The narrator.** These proofs end at the narrator's report on a minute. Putting that into words and printing it is only tested.
-- Each minute that you play yields the report on that minute, and a replay yields one for each step, in order, just as if you'd typed them.
+- Each minute that you play yields the report on that minute, and a `repeat` or a `redo` yields one for each step, in order, just as if you'd typed them.
 - Before four, you see just the guests who are in the room or have just left it, unless Admiral is under the table, and the scenes and props that are there. At four, you see the tower fall or stand. Which scenes play, where each prop is and what fells the tower are only tested.
 - The report has exactly what differs from your last view of that room at that minute, leaving out only a lasting difference that it has already reported during your stay. If that ends and begins again, it's reported again.
 - It has all that has just come into view, and any secret that you've just learned. It counts an event as new exactly once.
@@ -83,7 +94,7 @@ There are four secrets, seven ways for the tower to fall, several ways to save i
 ## What's only tested
 
 - That the report reaches the printed page, in full or as a phrase and beside last time, for events and for your own actions. Random playthroughs check the words against a plain diary.
-- What `repeat`, `follow`, `wait`, `reset` and walks print, which loop `repeat` picks, the way that `follow` takes, the news at which a plain `wait` or `follow` stops, and when `follow` says that its ten minutes are up. Random sittings, with loops that are given up early, check each whole reply against a plain model. The model shares the rules of a single minute and the story's text with the game.
+- What `repeat`, `redo`, `follow`, `wait`, `reset` and walks print, which loop `repeat` or `redo` picks, the way that `follow` takes, the news at which a plain `wait` or `follow` stops, and when `follow` says that its ten minutes are up. Random sittings, with loops that are given up early, check each whole reply against a plain model. The model shares the rules of a single minute and the story's text with the game.
 - That whatever comes into view is told in that minute, by its own sentence or by the event that put it there. A test tries every minute that can be played, against everything that could have been there last time.
 - How the rest of a line is read, including that nothing is mistaken for four o'clock, and that a `wait` or a `follow` with no time is read as a plain one. Tests follow each verb with up to three words from a short list.
 - That no first loop can save the tower, and that every scene and ending can be reached. A test searches every way that the hour can go.
@@ -94,4 +105,4 @@ Indexes, arithmetic and `require` lines that the compiler couldn't prove safe ar
 
 ## The code
 
-src/turns.stet plays one minute, from the rules in actions, routines, scenes and endings. src/narrator.stet compares it with memory, and src/prose.stet words the result. src/game.stet has the loops and replays, and src/session.stet obeys commands. The story's text is in src/story/. The diary is in src/playthroughs.tests, and the model in src/sittings.tests.
+src/turns.stet plays one minute, from the rules in actions, routines, scenes and endings. src/narrator.stet compares it with memory, and src/prose.stet words the result. src/game.stet has the loops and replays, src/errands.stet picks each move of a `redo`, and src/session.stet obeys commands. The story's text is in src/story/. The diary is in src/playthroughs.tests, and the model in src/sittings.tests.
