@@ -1,22 +1,24 @@
 # Notes
 
 ## Open questions about the spec
-None.
+- Should `quietly` hide what's different or new? Its ticket skips the whole account because "I've read about those guests and events before", but a replay can meet something else, and SPEC.md says that any difference is always narrated. So rules 4 and 5 win: a quiet replay still tells whatever differs from last time, or has never been seen.
+- Should `quietly` announce a familiar guest in a room and minute where you've never stood? Today it doesn't, as its ticket asks. That minute still becomes "last time", so a later loop may say "No sign this time of Teddy" of a sighting that was skipped.
 
 ## Rules that must always hold
 1. If I do the same things, I get the same hour, whatever I know and whichever loop it is.
 2. When I wake at three, everything is back where it was, and I've forgotten nothing.
 3. A `repeat` does just what I did before, and stops at my chosen moment or at the first step that I can't take, and nowhere else.
 4. If something in front of me differs from last time, I'm told, even if it's something that fails to happen.
-5. I read an event in full the first time, beside what happened last time, and only a phrase after that.
+5. I read an event in full the first time, beside what happened last time, and only a phrase after that, unless I've asked to skip it with `quietly`.
 6. The tower can be saved, but only with something that I learned in an earlier loop.
 7. I never lose the hour, or the game, to a command that didn't ask for that.
-8. Whatever comes into view is told in that minute, by a sentence of its own or by the event that put it there. So the narrator never recalls something from last time that I wasn't told.
+8. Whatever comes into view is told in that minute, by a sentence of its own or by the event that put it there. Only `quietly` skips any of it, and only what I've read before and isn't different from last time. So the narrator never recalls something that I've never been told of.
 9. A `wait` or a `follow` that's given no time never costs me more than ten minutes.
 10. A line that takes, uses or gives a thing never handles a different one from the one that I named, and never hands it to a different guest.
 11. A refused line costs no time and changes nothing.
 12. A `redo` does only the old loop's errands, in order, never early, and never one that's done or left out. It drops no other that's due without telling me.
 13. From 3:00, with nothing left out, `redo` takes the same steps and prints the same words as `repeat`.
+14. A quiet `repeat` or `redo` takes the same steps, and stops at the same minute, as that line without `quietly`. Every later line gets the same answer as if I'd left the word out.
 
 ## Other rules that a player would notice
 - An action takes one minute, and so does each room of a walk.
@@ -37,6 +39,9 @@ None.
 - A `redo` has one `without` and one time to stop at most. An `and` has to stand between two times, and a comma straight after one, with a space to follow.
 - A `redo` that reaches its time, or four, lists the errands from before that minute that are neither done nor left out. At four, the list comes after the tower falls or stands, and before the waking or the closing words.
 - A `redo` ends sooner, with no list, only if an errand that's due is refused in its own room, or if the old loop was given up by this minute and no errand is left.
+- `quietly` may stand anywhere after `repeat`, `replay`, `r` or `redo`, even twice, or between `until` and `four`. The rest of the line is read as if it weren't there.
+- A quiet replay tells a difference, or a room, guest, prop, departure, event or outcome that you've never seen, at its own time and in the usual words. It leaves out the rest of that minute, but for the room's name if you've just walked in.
+- A quiet replay that takes a step and ends before four prints what `look` would, before any reason for stopping or list of errands. One that reaches four tells the gong and the tower in its place, and skips a familiar action at 3:59 like any other.
 - "Last time" is the latest loop in which you stood in that room at that minute. An event is familiar if you've seen it in any loop.
 - A lasting difference, such as an absent guest, is told when it begins and whenever you walk in on it, and not every minute.
 - Your own action is compared with the last time that you tried it, at any minute of any loop. Using a thing and giving it are one action, but a `talk` or a `tell` is its own, even when it hands something over. Leaving an action undone isn't narrated, but its consequences are.
