@@ -2,7 +2,7 @@
 import ./actions { Action, Deed }
 import ./hour { Secret }
 import ./house { Room }
-import ./minutes { Minute }
+import ./minutes { Minute, four_o_clock }
 import ./turns { Sight, Turn }
 
 pub data Spot { minute: Minute, room: Room }
@@ -29,6 +29,8 @@ pub data DeedReport {
   last_time: Deed?,  // how the same action last turned out, if that was different
 }
 
+fn DeedReport.is_news(self) -> Bool { @is_new or @last_time is not none }
+
 // What there is to tell about one minute.
 pub data Report {
   spot: Spot,
@@ -43,6 +45,46 @@ pub data Report {
 }
 
 pub fn Report.has_new_story(self) -> Bool { @new.any(sight => sight.is_story()) }
+
+// Leaves out what the player has read before, unless it differs from last time or is what becomes
+// of the tower. Returns none if that leaves nothing to tell.
+pub fn Report.abridged(self) -> Report? {
+  // No difference is lost, and nothing that's seen, done or learned for the first time.
+  claim if result is some(kept) {
+    identical(kept, Report { ..self, deed: kept.deed, appeared: kept.appeared })
+  }
+
+  claim if @deed is some(told) and (told.is_new or told.last_time is not none) {
+    result?.deed == told
+  } else {
+    result?.deed is none
+  }
+
+  claim if result is some(kept) {
+    every sight: Sight {
+      kept.appeared.has(sight)
+        == (@appeared.has(sight)
+          and (@spot.minute == 60 or @new.has(sight) or @changes.gained.has(sight)))
+    }
+  }
+
+  // A minute is skipped just when it's before four, and all of it is familiar and unchanged.
+  claim (result is none)
+    == (@spot.minute < 60
+      and @changes == Changes {}
+      and @new.is_empty()
+      and @learned.is_empty()
+      and not @is_new_room
+      and (@deed is none or (@deed is some(told) and not told.is_new and told.last_time is none)))
+
+  is_finale = @spot.minute == four_o_clock
+  deed = if @deed is some(told) and told.is_news() { @deed } else { none }
+  is_familiar = not @is_new_room and @new.is_empty() and @learned.is_empty()
+  if not is_finale and is_familiar and @changes.is_empty() and deed is none { return none }
+
+  appeared = @appeared.filter(sight => is_finale or @new.has(sight) or @changes.gained.has(sight))
+  Report { ..self, deed, appeared }
+}
 
 // How a spot differs from last time.
 pub data Changes { gained: List<Sight> = [], missing: List<Sight> = [] }

@@ -56,3 +56,45 @@ test "an action's outcome is set beside its last one" {
   expect narrator.ask_teddy(fine) == DeedReport { deed: fine, is_new: false, last_time: none }
   expect narrator.ask_teddy(frantic) == DeedReport { deed: frantic, is_new: true, last_time: fine }
 }
+
+test "an abridged report keeps what's new or different, and a minute with neither has none" {
+  var narrator = Narrator()
+  expect narrator.watch(1, :garden, []).abridged()?.is_new_room == true
+  expect narrator.watch(2, :garden, [:guest(:teddy)]).abridged()?.appeared == [:guest(:teddy)]
+  expect narrator.watch(3, :garden, [:guest(:teddy), :guest(:pip)]).abridged()?.new
+    == [:guest(:pip)]
+
+  narrator.begin_loop()
+  expect narrator.watch(2, :garden, [:guest(:teddy)]).abridged() is none
+
+  narrator.begin_loop()
+  changed = narrator.watch(2, :garden, [:guest(:teddy), :guest(:pip)])
+  expect changed.abridged() == Report { ..changed, appeared: [:guest(:pip)] }
+
+  narrator.begin_loop()
+  missed = narrator.watch(3, :garden, [:guest(:teddy)])
+  expect missed.changes.missing == [:guest(:pip)]
+  expect missed.abridged() == Report { ..missed, appeared: [] }
+}
+
+test "an abridged report keeps an action only if its outcome is new or different" {
+  var narrator = Narrator()
+  for (deed, is_kept) in [
+    (Deed.teddy_is_fine, true),
+    (Deed.teddy_is_fine, false),
+    (Deed.teddy_is_frantic, true),
+    (Deed.teddy_is_fine, true),
+  ] {
+    report = narrator.witness(:talk(:teddy), Turn { hour: Hour {}, deed, sights: [] })
+    expect report.abridged() == if is_kept { some(report) } else { none }
+  }
+}
+
+test "what becomes of the tower is never abridged" {
+  var narrator = Narrator()
+  for _ in 0..2 {
+    narrator.begin_loop()
+    report = narrator.watch(60, :ballroom, [:tower_stands, :fate(:pip_honored)])
+    expect report.abridged() == report
+  }
+}
