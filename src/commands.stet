@@ -13,8 +13,8 @@ pub type Command =
   | head(Direction)
   | wait(Span)
   | follow(Guest, Span)
-  | repeat(loop_number: Int?, end: Minute?)
-  | redo(loop_number: Int?, end: Minute?, without: List<Minute>)
+  | repeat(loop_number: Int?, end: Minute?, account: Account)
+  | redo(loop_number: Int?, end: Minute?, without: List<Minute>, account: Account)
   | reset
   | look
   | examine(List<Text>)
@@ -29,6 +29,9 @@ pub type Command =
 
 // How long to keep at something.
 pub type Span = until_news | minutes(Minute) | until(Minute)
+
+// How much of a replay is told.
+pub type Account = full | quiet
 
 pub table Confusion | message: Str {
   unknown_verb      | "That isn't something you know how to do. Type HELP for what is."
@@ -72,12 +75,10 @@ pub fn parse(line: Str) -> Command {
   match verb {
     "go" | "walk" | "run" | "enter" => destination(rest) else fail Confusion.where
     "wait" | "z" | "follow" | "f" if has_bare_four(words) => fail Confusion.when
-    "repeat" | "replay" | "r" if has_bare_four(words) => fail Confusion.which_hour
-    "redo" if has_bare_four(words) => fail Confusion.which_redo
     "wait" | "z" => :wait(span(rest))
     "follow" | "f" => :follow(guest(rest), span(rest.filter(word => not names_guest(word))))
-    "repeat" | "replay" | "r" => repeat(rest)
-    "redo" => redo(rest)
+    "repeat" | "replay" | "r" => repeat(words)
+    "redo" => redo(words)
     "look" | "l" | "examine" | "x" | "search" => if rest.all(word => word == "around") {
       :look
     } else {
@@ -289,17 +290,30 @@ fn end_time(words: [Text]) -> Minute? {
   }
 }
 
-fn repeat(words: [Text]) -> Command {
-  (loop_number, rest) = split_loop(words)
-  if rest.is_empty() { return :repeat(loop_number, none) }
-  :repeat(loop_number, end_time(rest) else fail Confusion.which_hour)
+// `line` begins with the verb, here and in `redo`.
+fn repeat(take line: List<Text>) -> Command {
+  (account, words) = split_quietly(line)
+  if has_bare_four(words) { fail Confusion.which_hour }
+  (loop_number, rest) = split_loop(words[1..])
+  if rest.is_empty() { return :repeat(loop_number, none, account) }
+  :repeat(loop_number, end_time(rest) else fail Confusion.which_hour, account)
 }
 
-fn redo(words: [Text]) -> Command {
-  (loop_number, rest) = split_loop(words)
+fn redo(take line: List<Text>) -> Command {
+  (account, words) = split_quietly(line)
+  if has_bare_four(words) { fail Confusion.which_redo }
+  (loop_number, rest) = split_loop(words[1..])
   (without, ending) = split_without(rest) else fail Confusion.which_redo
-  if ending.is_empty() { return :redo(loop_number, none, without) }
-  :redo(loop_number, end_time(ending) else fail Confusion.which_redo, without)
+  if ending.is_empty() { return :redo(loop_number, none, without, account) }
+  :redo(loop_number, end_time(ending) else fail Confusion.which_redo, without, account)
+}
+
+// Reads any "quietly", wherever it stands. Returns the account that's asked for, and the other
+// words.
+fn split_quietly(take words: List<Text>) -> (Account, List<Text>) {
+  account: Account = if words.has("quietly") { :quiet } else { :full }
+  words.retain(word => word != "quietly")
+  (account, words)
 }
 
 // Reads any "without 3:00 and 3:04". Returns its times, and the words before or after it. Returns

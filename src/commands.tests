@@ -22,18 +22,24 @@ test parse {
   "wait until 3:20"                       => :wait(:until(20))
   "follow pip"                            => :follow(:pip, :until_news)
   "follow the best man till 3:40"         => :follow(:teddy, :until(40))
-  "repeat"                                => :repeat(none, none)
-  "repeat 2"                              => :repeat(2, none)
-  "repeat the last hour up to 3:20"       => :repeat(none, 20)
-  "repeat last loop"                      => :repeat(none, none)
-  "repeat the loop 2 up until 3.20"       => :repeat(2, 20)
-  "replay loop 2 until four"              => :repeat(2, 60)
-  "redo"                                  => :redo(none, none, [])
-  "Redo loop 2 without 3:04."             => :redo(2, none, [4])
-  "redo 3:20 without 3.04"                => :redo(none, 20, [4])
-  "redo without 3:04 3:20"                => :redo(none, none, [4, 20])
-  "redo without 3:09, 3:04, and 3:04"     => :redo(none, none, [9, 4, 4])
-  "redo 1 without 3:04 up to four"        => :redo(1, 60, [4])
+  "repeat"                                => :repeat(none, none, :full)
+  "repeat 2"                              => :repeat(2, none, :full)
+  "repeat the last hour up to 3:20"       => :repeat(none, 20, :full)
+  "repeat last loop"                      => :repeat(none, none, :full)
+  "repeat the loop 2 up until 3.20"       => :repeat(2, 20, :full)
+  "replay loop 2 until four"              => :repeat(2, 60, :full)
+  "redo"                                  => :redo(none, none, [], :full)
+  "Redo loop 2 without 3:04."             => :redo(2, none, [4], :full)
+  "redo 3:20 without 3.04"                => :redo(none, 20, [4], :full)
+  "redo without 3:04 3:20"                => :redo(none, none, [4, 20], :full)
+  "redo without 3:09, 3:04, and 3:04"     => :redo(none, none, [9, 4, 4], :full)
+  "redo 1 without 3:04 up to four"        => :redo(1, 60, [4], :full)
+  "r quietly"                             => :repeat(none, none, :quiet)
+  "Replay, quietly, loop 2 until 3:20."   => :repeat(2, 20, :quiet)
+  "repeat until quietly four"             => :repeat(none, 60, :quiet)
+  "REDO QUIETLY QUIETLY!"                 => :redo(none, none, [], :quiet)
+  "redo without 3:04 and quietly 3:06"    => :redo(none, none, [4, 6], :quiet)
+  "go quietly to the garden"              => :walk(:garden)
 }
 
 test "a line that isn't understood says what's missing" {

@@ -44,7 +44,7 @@ test "a wait or a follow is only given a span that its line plainly asks for" {
 test "a replay is only given a loop and an end that its line plainly asks for" {
   misread = lines_from("repeat", words_of_time).filter(line => {
     command = parse(line) catch _ { return false }
-    :repeat(chosen, end) = command else return true
+    :repeat(chosen, end, :full) = command else return true
     is_end_right = if end is some(minute) {
       names_time(line, minute)
     } else {
@@ -81,8 +81,24 @@ test "FOUR reads as 4:00 straight after UNTIL, TILL or TO, and anywhere else get
 test "a redo reads a loop and a time to stop as a repeat does" {
   misread = lines_from("", words_of_time).filter(words => {
     reading("redo {words}") != match reading("repeat {words}") {
-      :understood(:repeat(chosen, end)) => :understood(:redo(chosen, end, []))
+      :understood(:repeat(chosen, end, account)) => :understood(:redo(chosen, end, [], account))
       else => :refused(:which_redo)
+    }
+  })
+
+  expect misread == []
+}
+
+test "QUIETLY may stand anywhere in a replay, and the rest is read as if it weren't there" {
+  verb = each("repeat", "replay", "r", "redo", "repeat loop", "redo without", "redo without 3:04")
+  lines = lines_from(verb, "quietly until up to last loop 2 four 3:20 without and")
+  misread = lines.filter(line => line.contains("quietly")).filter(line => {
+    reading(line) != match reading(line.replace(" quietly", "")) {
+      :understood(:repeat(chosen, end, :full)) => :understood(:repeat(chosen, end, :quiet))
+      :understood(:redo(chosen, end, times, :full)) =>
+        :understood(:redo(chosen, end, times, :quiet))
+      :understood(_) => return true
+      :refused(confusion) => :refused(confusion)
     }
   })
 
@@ -115,7 +131,7 @@ test "every time after WITHOUT belongs to it, on either side of the time to stop
       ("redo 2 without {list}", none),
     ] {
       if listed_times(list) is some(times) {
-        expect parse(line) == :redo(2, end, times)
+        expect parse(line) == :redo(2, end, times, :full)
       } else {
         expect parse(line) fails :which_redo
       }
@@ -131,7 +147,7 @@ fn names_loop(line: Str, chosen: Int?) -> Bool {
 test "recall and repeat agree on which loop some words name, and on which name none" {
   for words in lines_from("", "the last first loop hour 1 2 one -1 99999999999999999999") {
     repeated: Command? = parse("repeat {words}") catch _ { none }
-    if repeated is some(:repeat(chosen, _)) {
+    if repeated is some(:repeat(chosen, _, _)) {
       expect parse("recall {words}") == :recall(chosen)
     } else {
       expect parse("recall {words}") fails _

@@ -1,6 +1,6 @@
 // A sitting at the game: a typed line goes in, and a page comes out.
 import ./actions { Action, Refusal }
-import ./commands { Command, Confusion, Span }
+import ./commands { Account, Command, Confusion, Span }
 import ./endings { fall, fates }
 import ./errands { has_errand_at, keeps_to_plan, undone_before }
 import ./game { ErrandId, Game, hour_after }
@@ -80,7 +80,7 @@ spec fn furthest_minute(command: Command, hour: Hour) -> Int {
     :act(_) | :head(_) => hour.minute + 1
     :walk(goal) => hour.minute + hour.room.distance(goal)
     :wait(span) | :follow(_, span) => asked_end(span, hour.minute)
-    :repeat(_, end) | :redo(_, end, _) => end else 60
+    :repeat(_, end, _) | :redo(_, end, _, _) => end else 60
     else => hour.minute
   }
 }
@@ -105,8 +105,8 @@ spec fn costs_what_it_asks(command: Command, before: Game, after: Game) -> Bool 
       | :walk(_)
       | :wait(_)
       | :follow(_, _)
-      | :repeat(_, _)
-      | :redo(_, _, _) {
+      | :repeat(_, _, _)
+      | :redo(_, _, _, _) {
     return identical(after, before)
   }
 
@@ -142,8 +142,8 @@ fn Session.obey(edit self, command: Command) {
       else fail Objection { message: "There's no way {direction}." })
     :wait(span) => @wait(span)
     :follow(guest, span) => @follow(guest, span)
-    :repeat(chosen, end) => @repeat(@earlier_loop(chosen), end)
-    :redo(chosen, end, without) => @redo(@earlier_loop(chosen), end, without)
+    :repeat(chosen, end, account) => @repeat(@earlier_loop(chosen), end, account)
+    :redo(chosen, end, without, account) => @redo(@earlier_loop(chosen), end, without, account)
     :reset => @reset()
     :look => looking.look_around(edit @page, @game.hour)
     :examine(words) => looking.examine(edit @page, words)
@@ -266,7 +266,7 @@ fn Session.earlier_loop(self, chosen: Int?) -> Int {
   loop_number
 }
 
-fn Session.repeat(edit self, loop_number: Int, chosen_end: Minute?) {
+fn Session.repeat(edit self, loop_number: Int, chosen_end: Minute?, account: Account) {
   require 1 <= loop_number <= @game.earlier_loops.size
 
   // It takes the chosen loop's steps until the chosen moment, or the end of that loop, or a step
@@ -293,7 +293,7 @@ fn Session.repeat(edit self, loop_number: Int, chosen_end: Minute?) {
   }
 
   replay = @game.replay(script, min(end, script.size))
-  @tell_retraced(loop_number, replay.reports)
+  @tell_retraced(loop_number, replay.reports, account)
   now = @game.hour.minute
   if replay.obstacle is some(obstacle) {
     @page.say(stop_words(loop_number, now, script[now], obstacle))
@@ -302,7 +302,13 @@ fn Session.repeat(edit self, loop_number: Int, chosen_end: Minute?) {
   }
 }
 
-fn Session.redo(edit self, loop_number: Int, chosen_end: Minute?, without: [Minute]) {
+fn Session.redo(
+  edit self,
+  loop_number: Int,
+  chosen_end: Minute?,
+  without: [Minute],
+  account: Account,
+) {
   require 1 <= loop_number <= @game.earlier_loops.size
 
   // A line that's refused leaves nothing out.
@@ -339,7 +345,7 @@ fn Session.redo(edit self, loop_number: Int, chosen_end: Minute?, without: [Minu
   @game.leave_out(loop_number, without)
   plan = @game.plan(loop_number)
   redo = @game.redo(plan, end)
-  @tell_retraced(loop_number, redo.reports)
+  @tell_retraced(loop_number, redo.reports, account)
   match redo.end {
     :refused(due, refusal) => @page.say(stop_words(loop_number, due, plan[due], :refused(refusal)))
     :nothing_left => @page.say(ran_out_words(loop_number, plan.size))
@@ -350,9 +356,18 @@ fn Session.redo(edit self, loop_number: Int, chosen_end: Minute?, without: [Minu
   }
 }
 
-fn Session.tell_retraced(edit self, loop_number: Int, reports: [Report]) {
-  if not reports.is_empty() { @page.say("You retrace loop {loop_number}.") }
-  for report in reports { narrate(edit @page, report) }
+fn Session.tell_retraced(edit self, loop_number: Int, reports: [Report], account: Account) {
+  if reports.is_empty() { return }
+  @page.say("You retrace loop {loop_number}.")
+  match account {
+    :full => for report in reports { narrate(edit @page, report) }
+    :quiet => {
+      for report in reports.filter_map(whole => whole.abridged()) { narrate(edit @page, report) }
+      @page.blank()
+      if not @game.hour.is_over() { looking.look_around(edit @page, @game.hour) }
+    }
+  }
+
   @page.blank()
 }
 

@@ -243,8 +243,8 @@ fn Model.obey(edit self, command: Command) {
     }
     :wait(span) => @wait(span)
     :follow(guest, span) => @follow(guest, span)
-    :repeat(chosen, end) => @repeat(chosen, end)
-    :redo(chosen, end, without) => @redo(chosen, end, without)
+    :repeat(chosen, end, _) => @repeat(chosen, end)
+    :redo(chosen, end, without, _) => @redo(chosen, end, without)
     :reset => @reset()
     else => panic("the model has only the commands that take time")
   }
@@ -334,20 +334,20 @@ fn Sitting.enter(edit self, command: Command) {
 }
 
 table typed(command: Command) -> Text {
-  :act(:get(item))           => "take {item}"
-  :act(:use(item))           => "use {item}"
-  :act(:give(item, guest))   => "give {item} to {guest}"
-  :act(:talk(guest))         => "talk to {guest}"
-  :act(:tell(guest, secret)) => "tell {guest} {secret}"
-  :act(:close_curtains)      => "close curtains"
-  :walk(room)                => "go {room}"
-  :head(way)                 => "{way}"
-  :wait(span)                => "wait {typed_span(span)}"
-  :follow(guest, span)       => "follow {guest} {typed_span(span)}"
-  :repeat(chosen, end)       => "repeat {typed_replay(chosen, end)}"
-  :redo(chosen, end, times)  => "redo {typed_replay(chosen, end)} {typed_without(times)}"
-  :reset                     => "reset"
-  else                       => panic("the model has only the commands that take time")
+  :act(:get(item))             => "take {item}"
+  :act(:use(item))             => "use {item}"
+  :act(:give(item, guest))     => "give {item} to {guest}"
+  :act(:talk(guest))           => "talk to {guest}"
+  :act(:tell(guest, secret))   => "tell {guest} {secret}"
+  :act(:close_curtains)        => "close curtains"
+  :walk(room)                  => "go {room}"
+  :head(way)                   => "{way}"
+  :wait(span)                  => "wait {typed_span(span)}"
+  :follow(guest, span)         => "follow {guest} {typed_span(span)}"
+  :repeat(chosen, end, _)      => "repeat {typed_replay(chosen, end)}"
+  :redo(chosen, end, times, _) => "redo {typed_replay(chosen, end)} {typed_without(times)}"
+  :reset                       => "reset"
+  else                         => panic("the model has only the commands that take time")
 }
 
 fn typed_replay(chosen: Int?, end: Minute?) -> Text {
@@ -390,7 +390,7 @@ fn any_redo(model: Model, edit rng: random.Rng) -> Command {
   var without = List<Minute>()
   while rng.below(3) == 0 { without.push(pick(times, edit rng)) }
   end: Minute? = if rng.below(4) == 0 { none } else { any_minute(model.hour.minute, edit rng) }
-  :redo(chosen, end, without)
+  :redo(chosen, end, without, :full)
 }
 
 fn any_command(model: Model, edit rng: random.Rng) -> Command {
@@ -405,7 +405,7 @@ fn any_command(model: Model, edit rng: random.Rng) -> Command {
     12..=14 => :follow(pick(Guest.all, edit rng), any_span(now, edit rng))
     15..=18 => {
       chosen: Int? = if rng.below(2) == 0 { none } else { rng.below(model.loops.size + 2) }
-      :repeat(chosen, if rng.below(4) == 0 { none } else { any_minute(now, edit rng) })
+      :repeat(chosen, if rng.below(4) == 0 { none } else { any_minute(now, edit rng) }, :full)
     }
     19..=22 => any_redo(model, edit rng)
     else => :reset

@@ -48,6 +48,7 @@ pub table Help | usage: Str          | meaning: Str {
   repeat_loop  | "repeat 2"          | "The same for loop 2. Add a time to stop early."
   redo         | "redo until 3:20"   | "Like REPEAT, for when you've changed something. It catches up on last loop's errands, which are all but its walks and waits, and skips those that you've done."
   redo_without | "redo without 3:04" | "Leave out the errand that RECALL lists at 3:04, until you next wake. Or REDO 2 WITHOUT 3:04 AND 3:06 UNTIL 3:20."
+  quietly      | "repeat quietly"    | "Skip what you've read before, and see where you end up. Anything new or different is still told. Add QUIETLY to any REPEAT or REDO."
   reset        | "reset"             | "Give up on this hour, and wake at three."
   look         | "look"              | "Or LOOK AT ODILE, INVENTORY or MAP. These take no time."
   notes        | "notes"             | "The secrets that you know. TIMELINE lists what you've seen."
