@@ -168,9 +168,7 @@ pub fn is_quiet(diary: [Entry], now: Entry) -> Bool {
 pub fn check_minute(diary: [Entry], now: Entry, text: Str) {
   expect text.is_empty() == is_quiet(diary, now)
   check_differences(diary, now, text)
-
-  is_first_visit = not diary.any(entry => entry.spot.room == now.spot.room)
-  expect text.contains(flattened(room_description(now.spot.room))) == is_first_visit
+  check_first_tellings(diary, now, text)
 
   previous = minute_before(diary, now.spot)
   for sight in now.sights {
@@ -178,15 +176,49 @@ pub fn check_minute(diary: [Entry], now: Entry, text: Str) {
     expect was_in_view or tells(text, sight, now.deed, now.sights)
   }
 
+  for sight in now.sights.filter(each => each.is_story()) { expect mentions(text, sight) }
+  if now.deed is some(deed) { expect has_words(text, deed_words(deed)) }
+}
+
+// A minute of a quiet replay tells what's new or different, and the tower at four, and no more.
+pub fn check_abridged_minute(diary: [Entry], now: Entry, text: Str) {
+  check_differences(diary, now, text)
+  check_first_tellings(diary, now, text)
+
+  var has_news = is_first_visit(diary, now) or not news(diary, now).is_empty()
+  for sight in now.sights {
+    if now.spot.minute == 60 or not has_seen(diary, sight) {
+      expect tells(text, sight, now.deed, now.sights)
+      has_news = true
+    } else if not news(diary, now).has(sight) {
+      expect not tells(text, sight, none, [])
+    }
+  }
+
+  if now.deed is some(deed) {
+    is_news = not diary.any(entry => entry.deed == deed) or other_outcome(diary, now) is not none
+    expect has_words(text, deed_words(deed)) == is_news
+    if is_news { has_news = true }
+  }
+
+  expect text.is_empty() == not has_news
+}
+
+fn is_first_visit(diary: [Entry], now: Entry) -> Bool {
+  not diary.any(entry => entry.spot.room == now.spot.room)
+}
+
+// A room, an event, an outcome or a secret is told in full the first time, and never again.
+fn check_first_tellings(diary: [Entry], now: Entry, text: Str) {
+  expect text.contains(flattened(room_description(now.spot.room))) == is_first_visit(diary, now)
+
   for sight in now.sights.filter(each => each.is_story()) {
-    expect mentions(text, sight)
     expect text.contains(flattened(sight_words(sight).full)) == not has_seen(diary, sight)
   }
 
   if now.deed is some(deed) {
     is_new = not diary.any(entry => entry.deed == deed)
     expect text.contains(flattened(deed_words(deed).full)) == is_new
-    expect is_new or text.contains(flattened(deed_words(deed).phrase))
   }
 
   for secret in Secret.all {

@@ -2,17 +2,18 @@
 // shares the rules of a single minute with the game, and none of its loops, memory or commands.
 import random
 import ./actions { Action, Refusal }
-import ./commands { Command, Span }
+import ./commands { Account, Command, Span }
 import ./endings { Fate }
 import ./fairness { every_action }
 import ./game { Step }
 import ./hour { Guest, Hour }
 import ./house { Direction, Room }
+import ./looking { look_around }
 import ./minutes { Minute, clock_time, parse_time }
 import ./page { Page }
 import ./playthroughs {
-  Entry, check_minute, flattened, has_learned, has_seen, is_quiet, is_same_action, next_entry,
-  waking,
+  Entry, check_abridged_minute, check_minute, flattened, has_learned, has_seen, is_quiet,
+  is_same_action, next_entry, waking,
 }
 import ./session { Session }
 import ./story/frame
@@ -27,7 +28,8 @@ data Model {
   loops: List<List<Step>> = [],
   left_out: List<(Int, Int)> = [],  // each is a loop's number and a minute
   diary: List<Entry> = [],
-  remarks: List<Text> = [],  // what the present reply should say, besides the story
+  abridged: Set<Int> = Set(),  // the entries of the diary that a quiet replay wrote
+  remarks: List<Text> = [],    // what the present reply should say, besides the story
 }
 
 fn Model.refusal(self, action: Action) -> Refusal? {
@@ -214,6 +216,15 @@ fn Model.redo(edit self, chosen: Int?, chosen_end: Minute?, without: [Minute]) {
   }
 }
 
+// A quiet replay has written the diary from `first` on. Its view follows "You retrace".
+fn Model.abridge(edit self, first: Int) {
+  for index in first..@diary.size { @abridged.add(index) }
+  if @diary.size == first or @hour.minute == 60 { return }
+  var view = Page {}
+  look_around(edit view, @hour)
+  @remarks.insert(1, view.lines.join(" "))
+}
+
 fn Model.reset(edit self) {
   if @hour.minute == 0 {
     @remarks.push("It's as three o'clock as it gets.")
@@ -231,8 +242,13 @@ fn Model.wake(edit self) {
   @live(:wait, waking())
 }
 
+fn is_typed_quietly(command: Command) -> Bool {
+  command is :repeat(_, _, :quiet) | :redo(_, _, _, :quiet)
+}
+
 fn Model.obey(edit self, command: Command) {
   start = @hour.minute
+  first_entry = @diary.size
   match command {
     :act(action) => _ = @act(action)
     :walk(goal) => @walk(goal)
@@ -249,6 +265,7 @@ fn Model.obey(edit self, command: Command) {
     else => panic("the model has only the commands that take time")
   }
 
+  if is_typed_quietly(command) { @abridge(first_entry) }
   if start == 60 or @hour.minute < 60 { return }
   finale = @now().sights
   if not finale.has(:tower_stands) {
@@ -292,11 +309,16 @@ fn Model.check_page(edit self, page: Page, start: Int) {
   var told = 0
   for index in start..@diary.size {
     entry = @diary[index]
+    var text = ""
     if story.get(told) is some(passage) and passage.minute == entry.spot.minute {
-      check_minute(@diary[..index], entry, flattened(passage.text))
+      text = flattened(passage.text)
       told += 1
+    }
+
+    if @abridged.has(index) {
+      check_abridged_minute(@diary[..index], entry, text)
     } else {
-      check_minute(@diary[..index], entry, "")
+      check_minute(@diary[..index], entry, text)
     }
   }
 
@@ -326,13 +348,19 @@ fn Sitting.new() -> Sitting {
   sitting
 }
 
-fn Sitting.enter(edit self, command: Command) {
+fn Sitting.enter(edit self, command: Command) { _ = @reply(command) }
+
+fn Sitting.reply(edit self, command: Command) -> Page {
   start = @model.diary.size
   @model.obey(command)
-  @model.check_page(@session.respond(typed(command)), start)
+  line = typed(command) + if is_typed_quietly(command) { " quietly" } else { "" }
+  page = @session.respond(line)
+  @model.check_page(page, start)
   @model.check_look(@session.respond("look"))
+  page
 }
 
+// The line for a command, less any QUIETLY.
 table typed(command: Command) -> Text {
   :act(:get(item))             => "take {item}"
   :act(:use(item))             => "use {item}"
@@ -442,6 +470,32 @@ test "every reply is what a plain model of the game expects" (seed: u64) {
   for _ in 0..120 { sitting.enter(any_command(sitting.model, edit rng)) }
 }
 
+fn with_account(command: Command, account: Account) -> Command {
+  match command {
+    :repeat(chosen, end, _) => :repeat(chosen, end, account)
+    :redo(chosen, end, without, _) => :redo(chosen, end, without, account)
+    else => command
+  }
+}
+
+test "a quiet replay prints what the model expects, and changes no later answer" (seed: u64) {
+  var rng = random.new(seed), sitting = Sitting()
+  for line in pick(openings, edit rng).split(';') { sitting.enter(commands.parse(line)) }
+
+  // This one never hears the word.
+  var twin = copy sitting.session
+  for _ in 0..120 {
+    command = with_account(any_command(sitting.model, edit rng), pick(Account.all, edit rng))
+    entries_before = sitting.model.diary.size
+    page = sitting.reply(command)
+    full_page = twin.respond(typed(command))
+    expect twin == sitting.session
+    if not is_typed_quietly(command) or sitting.model.diary.size == entries_before {
+      expect page == full_page
+    }
+  }
+}
+
 test "from three o'clock, REDO prints the very lines that REPEAT does" (seed: u64) {
   var rng = random.new(seed), sitting = Sitting()
   for line in pick(openings, edit rng).split(';') { sitting.enter(commands.parse(line)) }
@@ -450,10 +504,12 @@ test "from three o'clock, REDO prints the very lines that REPEAT does" (seed: u6
 
   for index, script in sitting.model.loops {
     for end in [none, Minute.of(script.size), Minute.of(rng.below(61))] {
-      var redone = copy sitting.session, repeated = copy sitting.session
-      words = typed_replay(index + 1, end)
-      expect redone.respond("redo {words}") == repeated.respond("repeat {words}")
-      expect redone == repeated
+      for ending in ["", "quietly"] {
+        var redone = copy sitting.session, repeated = copy sitting.session
+        words = "{typed_replay(index + 1, end)} {ending}"
+        expect redone.respond("redo {words}") == repeated.respond("repeat {words}")
+        expect redone == repeated
+      }
     }
   }
 }
