@@ -286,6 +286,11 @@ fn Session.repeat(edit self, loop_number: Int, chosen_end: Minute?, account: Acc
         or @game.refusal(chosen[reached].action) is not none)
   }
 
+  // Whatever the account, it leaves the very same game, down to what the narrator remembers.
+  claim if succeeds {
+    identical(@game, after_repeat(old @game, loop_number, chosen_end))
+  }
+
   script = @game.earlier_loops[loop_number - 1]
   end = @end_of(:until(chosen_end else four_o_clock))
   if script.size <= @game.hour.minute {
@@ -335,6 +340,11 @@ fn Session.redo(
     @game.steps == chosen[..min(chosen_end else 60, chosen.size)]
   }
 
+  // Whatever the account, it leaves the very same game, down to what the narrator remembers.
+  claim if succeeds {
+    identical(@game, after_redo(old @game, loop_number, chosen_end, without))
+  }
+
   end = @end_of(:until(chosen_end else four_o_clock))
   for time in without {
     if not has_errand_at(@game.earlier_loops[loop_number - 1], time) {
@@ -354,6 +364,21 @@ fn Session.redo(
       if not undone.is_empty() { @page.say(undone_words(loop_number, undone)) }
     }
   }
+}
+
+// These two are for claims, which can't edit a game themselves. Neither is told the account.
+fn after_repeat(game: Game, loop_number: Int, chosen_end: Minute?) -> Game {
+  script = game.earlier_loops[loop_number - 1]
+  var after = copy game
+  _ = after.replay(script, min(chosen_end else 60, script.size)) catch _ { return game }
+  after
+}
+
+fn after_redo(game: Game, loop_number: Int, chosen_end: Minute?, without: [Minute]) -> Game {
+  var after = copy game
+  after.leave_out(loop_number, without)
+  _ = after.redo(after.plan(loop_number), chosen_end else 60) catch _ { return game }
+  after
 }
 
 fn Session.tell_retraced(edit self, loop_number: Int, reports: [Report], account: Account) {
