@@ -1,13 +1,17 @@
 #!/bin/sh
-# Plays the built program for 20,000 loops, gives it two 10 MB lines, and then wins.
+# Plays the built program for 30,000 loops, gives it three 10 MB lines, and then wins.
 set -e
 
 {
   printf '%s\n' garden 'wait 3:06' terrace 'wait 3:20' library 'wait 3:42' garden 'wait 4:00'
   yes repeat | head -n 9999
   yes redo | head -n 9998
-  printf '%s\n' 'take towel' reset
-  printf 'redo without '
+  yes 'repeat quietly' | head -n 5000
+  yes 'redo quietly' | head -n 4999
+  printf 'repeat '
+  yes quietly | head -n 1250000 | tr '\n' ' '
+  printf '\n%s' 'take towel' reset
+  printf '\nredo without '
   yes '3:00' | head -n 2000000 | tr '\n' ' '
   printf '\nreset\n'
   yes 'look' | head -n 2000000 | tr '\n' ' '
@@ -16,6 +20,6 @@ set -e
 } > in
 
 "$PROGRAM" < in > out
-grep -qF "That's all there is. You gave up on loop 19999 at 3:01." out
+grep -qF "That's all there is. You gave up on loop 29999 at 3:01." out
 grep -q '^THE END' out
-test "$(tail -n 1 out)" = '-- 4:00 in the ballroom, loop 20001 --'
+test "$(tail -n 1 out)" = '-- 4:00 in the ballroom, loop 30001 --'
