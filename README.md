@@ -17,6 +17,7 @@ It reads and prints whole lines. Nothing is saved when you quit.
 | `take sausage`, `use sausage`, `give sausage to dog` | meddle |
 | `repeat until 3:20`, `repeat 2` | do what you did last loop, or in loop 2, from this minute on |
 | `redo until 3:20`, `redo 2 without 3:04` | live that loop again with something changed |
+| `repeat until 3:50 quietly`, `redo quietly` | do either, and skip what you've read before |
 | `reset`, `sleep`, `wake` or `wake up`, alone on the line | wake at three without waiting for four |
 | `look`, `map`, `notes`, `timeline`, `recall`, `hint`, `help` | stop and think, which takes no time |
 | `quit` or `q`, alone on the line | leave the game |
@@ -37,6 +38,8 @@ Choose `repeat` to take an earlier loop's very steps at their very minutes. It s
 - It skips the errands that you've already done in this loop, by any command. Taking one sausage does only the first errand that took one, and using a thing counts as giving it.
 - `without 3:04 and 3:06`, before or after the time to stop, leaves those errands out of every `redo` of that loop until you next wake. Every time after `without` belongs to it, up to any `until`, `till` or `to`.
 - At your chosen time, or at four, it lists any earlier errands that are left undone. It stops sooner if the game refuses an errand, since it doesn't search or wait for a guest, or if you'd given up the old loop by then and no errand is left.
+
+Add `quietly` anywhere after `repeat` or `redo` to skip the minute-by-minute account, for that line alone. You get what `look` would print where it ends, or the gong and the tower at four, and then whatever usually follows. The skipped minutes are still lived, so you can `recall`, `repeat` or `redo` them. Anything that differs from last time, or that you've never seen, is still told.
 
 The narrator tells an event in full once, and after that in a phrase. A `*` marks what differs from last time. Here is the first puzzle, spoiled. Type `go terrace` and `wait until 4:00`. Then, in the second loop, `tell pip knight` and `redo until 3:20`:
 
@@ -76,6 +79,7 @@ There are four secrets, seven ways for the tower to fall, several ways to save i
 - A `redo` ends early only at the next errand, refused in its own room, or when the old loop has run out and no errand is left. The errands that it finds undone are just the earlier ones that are neither done nor left out, in order. Printing them, or why it stopped, is only tested.
 - `without` leaves out the errands that it names, and is refused if a time has none. Waking brings them all back. That nothing else does is only tested.
 - From 3:00, with nothing left out, a `redo` takes the same steps as a `repeat`. That it prints the same words is only tested.
+- With or without `quietly`, a `repeat` or a `redo` is refused in the same cases, and its steps leave the very same hour, loops and memory. Reading the word, and that every later line gets the same answer, is only tested.
 
 **The narrator.** These proofs end at the narrator's report on a minute. Putting that into words and printing it is only tested.
 - Each minute that you play yields the report on that minute, and a `repeat` or a `redo` yields one for each step, in order, just as if you'd typed them.
@@ -83,6 +87,7 @@ There are four secrets, seven ways for the tower to fall, several ways to save i
 - The report has exactly what differs from your last view of that room at that minute, leaving out only a lasting difference that it has already reported during your stay. If that ends and begins again, it's reported again.
 - It has all that has just come into view, and any secret that you've just learned. It counts an event as new exactly once.
 - It has the outcome of any action but a wait or a walk. That's new exactly once, and is set beside the same action's last outcome just when the two differ. Which actions count as the same is only tested.
+- Abridging a report for `quietly` keeps every difference, all that's seen, done or learned for the first time, and all that comes into view at four. It drops any other action, and any other sight that has just come into view. That a quiet replay abridges each of its reports is only tested.
 
 **Commands.** These proofs only limit what a command can cost, and all but the first two take the line as the game has read it. That each line is read rightly, and does what it asks, is only tested.
 - `quit` or `q` alone is always read as quitting, and `reset`, `sleep`, `wake` or `wake up` alone as giving up the hour. No other line is. Splitting a line into words, and dropping its punctuation, is only tested.
@@ -95,7 +100,8 @@ There are four secrets, seven ways for the tower to fall, several ways to save i
 
 - That the report reaches the printed page, in full or as a phrase and beside last time, for events and for your own actions. Random playthroughs check the words against a plain diary.
 - What `repeat`, `redo`, `follow`, `wait`, `reset` and walks print, which loop `repeat` or `redo` picks, the way that `follow` takes, the news at which a plain `wait` or `follow` stops, and when `follow` says that its ten minutes are up. Random sittings, with loops that are given up early, check each whole reply against a plain model. The model shares the rules of a single minute and the story's text with the game.
-- That whatever comes into view is told in that minute, by its own sentence or by the event that put it there. A test tries every minute that can be played, against everything that could have been there last time.
+- What `quietly` tells and skips, and the view that it ends with. Random sittings check those against the model, and every later reply against a game that never hears the word.
+- That without `quietly`, whatever comes into view is told in that minute, by its own sentence or by the event that put it there. A test tries every minute that can be played, against everything that could have been there last time.
 - How the rest of a line is read, including that nothing is mistaken for four o'clock, and that a `wait` or a `follow` with no time is read as a plain one. Tests follow each verb with up to three words from a short list.
 - That no first loop can save the tower, and that every scene and ending can be reached. A test searches every way that the hour can go.
 - That a passage is true in every hour that tells it, where it names a guest, the curtains, the magnum, the bucket or the ring. The same search finds the doubtful sentences, and src/passages.tests lists those that were read and kept.
