@@ -70,30 +70,33 @@ There are four secrets, seven ways for the tower to fall, several ways to save i
 - A reset puts the whole hour back. It keeps every secret, event, deed and room that you know, what you last saw in each room at each minute, and how each action last turned out. It teaches you no secret.
 - You can't tell a secret, or take the ring, until you've seen a scene that gives it away, even in a replay. Nothing else that you know affects what you may do.
 - Until four you can always wait, go next door or talk to whoever is in the room. You can't `talk`, `tell` or `give` to a guest who's elsewhere, or `use` or `give` what you aren't carrying. You can take a thing, ice the magnum, mop the floor or close the curtains only in the room where it is. The other conditions on actions are only tested.
-- Taking, using or giving a thing has one of that thing's outcomes, and a gift has one in which its own guest gets it. What each outcome changes is only tested.
+- When you take, use or give a thing, the outcome is about that thing, and a gift goes to the guest you gave it to. What each outcome changes is only tested.
 
-**Replays**
+**Replays.** An errand counts as *done* once you've spent a minute on the same action, whatever came of it, and each try counts for one errand. Using a thing is the same action as giving it. So these proofs don't say that a `redo` achieves what the old loop did.
 - A `repeat` takes the earlier loop's steps in order, and takes none that the game would refuse. It runs to your chosen moment or the end of that loop, and stops short only at a step that's refused, or that was taken in another room.
-- One that begins at 3:00 is never stopped.
-- While an errand is due that's neither done nor left out, a `redo` runs the earliest, or walks toward its room. Otherwise it only walks or waits. Running an errand makes that one done and no other, and a walk or a wait makes none done. Which way it goes with no errand due is only tested, once you're out of step.
-- A `redo` ends early only at the next errand, refused in its own room, or when the old loop has run out and no errand is left. The errands that it finds undone are just the earlier ones that are neither done nor left out, in order. Printing them, or why it stopped, is only tested.
+- A `repeat` that begins at 3:00 never stops short.
+- Each minute, a `redo` runs the earliest errand that's due and is neither done nor left out, or walks toward its room. If there's none, it only walks or waits, and where it goes is only tested.
+- Running an errand makes that one done, and no other. A walk or a wait makes none done.
+- A `redo` ends early only if its next errand is refused in that errand's room, or if the old loop has run out and no errand is left. Printing the reason is only tested.
+- The list of errands left undone at a given time has just the earlier ones that are neither done nor left out, in order. That a `redo` ends with that list is only tested.
 - `without` leaves out the errands that it names, and is refused if a time has none. Waking brings them all back. That nothing else does is only tested.
 - From 3:00, with nothing left out, a `redo` takes the same steps as a `repeat`. That it prints the same words is only tested.
 - With or without `quietly`, a `repeat` or a `redo` is refused in the same cases, and its steps leave the very same hour, loops and memory. Reading the word, and that every later line gets the same answer, is only tested.
 
 **The narrator.** These proofs end at the narrator's report on a minute. Putting that into words and printing it is only tested.
 - Each minute that you play yields the report on that minute, and a `repeat` or a `redo` yields one for each step, in order, just as if you'd typed them.
-- Before four, you see just the guests who are in the room or have just left it, unless Admiral is under the table, and the scenes and props that are there. At four, you see the tower fall or stand. Which scenes play, where each prop is and what fells the tower are only tested.
-- The report has exactly what differs from your last view of that room at that minute, leaving out only a lasting difference that it has already reported during your stay. If that ends and begins again, it's reported again.
+- From 3:01 to 3:59, you see just the guests, scenes and props in your room, and any guest who has just left it. You don't see Admiral while he's under the table. Which scenes play, where each prop is, and what you see on waking are only tested.
+- At four, you see the tower fall or stand. What fells it, and how each guest's story ends, are only tested. The narrator doesn't see who's in the ballroom then, so a difference in that isn't reported.
+- The report has exactly what differs from your last view of that room at that minute. A lasting difference, such as an absent guest, is reported only once while you stay in the room, unless it ends and begins again.
 - It has all that has just come into view, and any secret that you've just learned. It counts an event as new exactly once.
-- It has the outcome of any action but a wait or a walk. That's new exactly once, and is set beside the same action's last outcome just when the two differ. Which actions count as the same is only tested.
-- Abridging a report for `quietly` keeps every difference, all that's seen, done or learned for the first time, and all that comes into view at four. It drops any other action, and any other sight that has just come into view. That a quiet replay abridges each of its reports is only tested.
+- It has the outcome of any action but a wait or a walk. An outcome counts as new exactly once, and is set beside the same action's last outcome just when the two differ. Which actions count as the same is only tested.
+- A report that's shortened for `quietly` keeps every difference, all that's seen, done or learned for the first time, and what becomes of the tower. It drops the other actions and sights, which are familiar. That a quiet replay tells each shortened report is only tested.
 
-**Commands.** These proofs only limit what a command can cost, and all but the first two take the line as the game has read it. That each line is read rightly, and does what it asks, is only tested.
+**Commands.** The first two rules are about how a line is read. The rest only limit what it can cost, once it has been read. Beyond that, it's only tested that a line is read rightly, is refused only when it should be, and does what it asks.
 - `quit` or `q` alone is always read as quitting, and `reset`, `sleep`, `wake` or `wake up` alone as giving up the hour. No other line is. Splitting a line into words, and dropping its punctuation, is only tested.
-- A line that's read as taking, using or giving is read with the thing that it names, and names no other. Unless it's a `take`, any guest that it names is the one who's given the thing, and it's never read as a gift to a guest that it doesn't name. Which words are names, and which lines are refused, is only tested.
-- Only quitting leaves the game. No command but a reset ends a loop, unless it runs to four and the tower falls.
-- No command goes further into the hour than it asks to. One that isn't understood or is refused, or that only looks or thinks, changes nothing in the game.
+- A line that takes, uses or gives is read with the one thing that it names, or a sausage if it's a `feed` that names none. Unless it's a `take`, any guest that it names is the one who's offered the thing. Only a `use` that names no guest leaves the choice to the game. This covers just the names that the game knows, which are only tested: `cream puff` and `odile's` name nothing.
+- No command but `quit` leaves the game. No command but a reset ends a loop, unless it runs to four and the tower falls.
+- No command goes further into the hour than it asks to. One that isn't understood or is refused, or that only looks or thinks, changes nothing in the game. A `redo` that says "The replay stops." isn't refused, so its `without` still holds.
 - A walk ends in its room or at the gong. A `wait` or a `follow` that's given a time ends just then, or at four. A plain `wait` or `follow` lasts from one to ten minutes.
 
 ## What's only tested
