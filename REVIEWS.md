@@ -40,3 +40,38 @@ Each of these follows README.md or NOTES.md, but could hurt a player.
 5. **An ignored word can spend the sausage.** After `take sausage` and `terrace`, either `feed the dog a cream puff` or `use sausage on odile's plate` gives it to Admiral. A player would expect rule 10 to forbid both.
 6. **The narrator recalls a sighting that `quietly` skipped,** which is NOTES.md's second open question. `go terrace`, `wait until 4:00`, `garden`, `talk teddy`, `kitchen`, `take towel`, `reset`, `wait 3:11`, `redo quietly`, `reset`, `tell pip knight`, `garden`, `wait 3:12` ends with "No sign this time of Pip.", though she was never shown in the garden.
 7. **A secret isn't known by the words that `notes` uses for it.** After LEARN and `terrace`, `tell odile the colonel loves her` gets "That's no secret that you know." The note reads "The Colonel's LETTER says that he loves Odile."
+
+## 2027-01-08, at ec69c2e
+
+Two more small bugs, in places that the review above didn't look. I found no crash and no lost hour. The code hasn't changed since that review, so its findings stand too.
+
+### What I tried
+- Eight kinds of punctuation around a name, after `take`, `talk`, `tell`, `follow` and `go`, and the story's own words as commands.
+- Reading each passage and hint against the routines and scenes, and playing the doubtful passages.
+- 71,667 random minutes of `follow`. None lost its guest.
+- 2,000 random loops, typed back in from what `recall` lists. Each told the same story as `repeat`, and left the same `look`, `inventory`, `notes`, `timeline` and `hint`.
+- A real terminal, with Ctrl-D, Ctrl-C, and a stop and resume. A pipe fed half a line at a time, a byte order mark, and no-break spaces. Fourteen 10 MB lines with other verbs, each answered within half a second.
+
+Each input begins a new game, and LEARN is as above.
+
+### Bugs, worst first
+1. **A colon after a guest's name sends a `tell` or a `talk` to another guest.**
+   - Input: LEARN, `terrace`, `wait 3:10`, `tell odile: the colonel wrote you a letter`.
+   - Right: Odile is told, as she is with a comma for the colon. README.md says that `talk` and `tell` go to the first guest that you name.
+   - Seen: the minute is spent on the Colonel ("I have been shelled"), and Odile is never told. At the same spot, `ask odile: what about the colonel?` also goes to him.
+   - Other lines are refused as if the name weren't there. After LEARN, `tell pip: knight` gets "Whom?", and `tell odile “letter”` gets "That's no secret that you know." Semicolons, brackets and `…` hide a name too, and after `follow` and `go` as well. `take` reads them all.
+2. **Three passages contradict what the player has just read.** Each should be true in the hour that tells it.
+   - LEARN, `ballroom`, `wait 3:31`, `tell odile letter`, `talk to odile`. A minute after she's nearly moved to tears by the Colonel's letter, Odile says of his visits to the library, "I often wonder what he does in there."
+   - LEARN, `tell pip knight`, `terrace`, `tell odile letter`, `ballroom`, `wait 3:36`, `tell ines rainbow`, `garden`, `wait 3:48`, `ballroom`, `wait 3:58`, `close curtains`. Ines has her rainbow, and "has forgotten that the house has curtains". Yet she fights you for them, and says "Find me better light".
+   - `terrace`, `wait 3:20`, `take dog`. The one minute says both "Admiral stays where he is" and "Admiral leaves for the garden."
+
+### For the owner to decide
+Each of these follows README.md, NOTES.md or HELP, but could hurt a player.
+1. **An action is compared with its last try, and not with the same minute of the last loop, so its `*` can mislead both ways.**
+   - A difference goes unmarked. `garden`, `wait 3:07`, `talk teddy`, `tell teddy ring`, `talk teddy`, `reset`, `garden`, `tell teddy ring`, `redo until 3:08` prints "3:08 Again, Teddy swearing off flourishes." At 3:08 in loop 1 he was frantic.
+   - An identical hour is marked. After `garden`, `talk teddy`, `wait 3:06`, `talk teddy`, `wait 4:00`, a `repeat` prints "* This time" for both talks, and so does the next, even with `quietly`.
+2. **The narrator and `without` give one errand different times.** `take sausage` is told at 3:01, but `recall` lists it at 3:00. So `take sausage`, `take towel`, `garden`, `reset`, `redo without 3:01 until 3:04` keeps the sausage and drops the towel. Should `redo` say what it's leaving out?
+3. **A plain `follow` runs on past a `*`, where a plain `wait` stops.** `terrace`, `wait 3:20`, `reset`, `tell pip knight`, `terrace`, `wait 3:20`, `reset`, `terrace`, `wait 3:17`, `follow pip` marks Pip freeing Admiral at 3:20, and carries on to 3:25. HELP says "something new", but README.md and NOTES.md say that both stop at "news".
+4. **The story's words for the puddle can't be used to mop it.** At 3:54 "a sheet of ice water" spills, and `mop up the ice water` gets "One thing at a time." A bare `mop` works.
+5. **`talk to odile about the letter` doesn't tell her.** After LEARN and `terrace`, it spends the minute on small talk, with no pointer to `tell`.
+6. **`q` ends the game at once, and nothing is saved.** It's the key next to `w`, for west.
