@@ -815,3 +815,34 @@ test "a quiet replay still tells what you've never seen, where there's no last t
 test "HELP explains QUIETLY" {
   expect reply("help").contains("repeat quietly Skip what you've read before")
 }
+
+test "an action is set beside the latest loop that took it in this room at this minute" {
+  first = "garden; wait 3:07; talk teddy; tell teddy ring; talk teddy"
+  expect reply(first).starts_with("3:10 * ")
+  second = "{first}; reset; garden; tell teddy ring"
+  expect reply(second).starts_with("3:02 * ")
+  expect reply("{second}; redo until 3:08").ends_with(
+    "3:08 * This time, Teddy swearing off flourishes. "
+      + "(Last time: Teddy insisting that all is well.) "
+      + "The Colonel leaves for the terrace. -- 3:08 in the garden, loop 2 --"
+  )
+}
+
+test "an hour that's repeated exactly marks none of its actions" {
+  lived = "garden; talk teddy; wait 3:06; talk teddy; wait 4:00"
+  text = reply("{lived}; repeat")
+  expect text.contains("3:02 Again, Teddy promising a flourish.")
+  expect text.contains("3:07 Again, Teddy insisting that all is well.")
+  expect not text.contains("*") and not text.contains("Last time")
+  expect reply("{lived}; repeat; repeat quietly").starts_with("You retrace loop 2. 4:00 The gong.")
+}
+
+test "an action at 3:59 belongs to the room where it's taken, and not to the ballroom" {
+  ballroom = "take sausage; north; wait 3:59; feed dog"
+  early = "take sausage; terrace; feed dog; wait 3:20; reset"
+  terrace = "tell pip knight; take sausage; terrace; wait 3:59; feed dog"
+  expect reply("{ballroom}; {early}; {terrace}")
+    .starts_with("4:00 Again, Admiral absorbing a sausage. The gong.")
+  expect reply("{ballroom}; {early}; {terrace}; {ballroom.replace("feed dog", "use sausage")}")
+    .starts_with("4:00 Again, winning Admiral with a sausage. The gong.")
+}
