@@ -91,6 +91,7 @@ fn has_sentence(text: Str, subject: Str, endings: [Text]) -> Bool {
 pub data Entry {
   spot: Spot,
   action: Action,
+  began: Spot?,  // where and when the action was taken, which is the entry before this one
   deed: Deed?,
   sights: List<Sight>,
   differences: List<Sight>,
@@ -103,6 +104,7 @@ pub fn next_entry(diary: [Entry], action: Action, turn: Turn) -> Entry {
   Entry {
     spot,
     action,
+    began: diary.last()?.spot,
     deed: turn.deed,
     sights: turn.sights,
     differences: differences(diary, spot, turn.sights),
@@ -143,9 +145,14 @@ pub table is_same_action(one: Action, other: Action) -> Bool {
   _               | _               => one == other
 }
 
-// How the same action last turned out, if that was different.
+// How the same action last turned out, if that was different. A try in this room at this minute
+// comes before any other.
 fn other_outcome(diary: [Entry], now: Entry) -> Deed? {
-  last = try diary.last_where(entry => is_same_action(entry.action, now.action))
+  latest = try diary.last_where(entry => is_same_action(entry.action, now.action))
+  last = diary.last_where(entry => {
+    entry.began == now.began and is_same_action(entry.action, now.action)
+  }) else latest
+
   if last.deed == now.deed { none } else { last.deed }
 }
 
@@ -295,5 +302,9 @@ test "a loop replayed from three o'clock ends the same, with nothing new to see"
     expect replay.obstacle is none and game.hour == ending
     expect replay.reports.size == 60
     expect replay.reports.all(report => report.new.is_empty() and report.changes.is_empty())
+    for report in replay.reports {
+      text = printed(report)
+      expect not text.contains("*") and not text.contains("last time")
+    }
   }
 }
