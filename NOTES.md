@@ -8,7 +8,7 @@
 1. If I do the same things, I get the same hour, whatever I know and whichever loop it is.
 2. When I wake at three, everything is back where it was, and I've forgotten nothing.
 3. A `repeat` does just what I did before, and stops at my chosen moment or at the first step that I can't take, and nowhere else.
-4. If something in front of me differs from last time, I'm told, even if it's something that fails to happen.
+4. If something in front of me differs from last time, I'm told, even if it's my own action or something that fails to happen.
 5. I read an event in full the first time, beside what happened last time, and only a phrase after that, unless I've asked to skip it with `quietly`.
 6. The tower can be saved, but only with something that I learned in an earlier loop.
 7. I never lose the hour, or the game, to a command that didn't ask for that.
@@ -19,6 +19,7 @@
 12. A `redo` does only the old loop's errands, in order, never early, and never one that's done or left out. It drops no other that's due without telling me.
 13. From 3:00, with nothing left out, `redo` takes the same steps and prints the same words as `repeat`.
 14. A quiet `repeat` or `redo` takes the same steps, and stops at the same minute, as that line without `quietly`. Every later line gets the same answer as if I'd left the word out.
+15. Repeating from 3:00 the loop that I've just lived marks nothing with `*`.
 
 ## Other rules that a player would notice
 - An action takes one minute, and so does each room of a walk.
@@ -44,7 +45,7 @@
 - A quiet replay that takes a step and ends before four prints what `look` would, before any reason for stopping or list of errands. One that reaches four tells the gong and the tower in its place, and skips a familiar action at 3:59 like any other.
 - "Last time" is the latest loop in which you stood in that room at that minute. An event is familiar if you've seen it in any loop.
 - A lasting difference, such as an absent guest, is told when it begins and whenever you walk in on it, and not every minute.
-- Your own action is compared with the last time that you tried it, at any minute of any loop. Using a thing and giving it are one action, but a `talk` or a `tell` is its own, even when it hands something over. Leaving an action undone isn't narrated, but its consequences are.
+- Your own action is compared with the latest loop in which you took it in that room at that minute, or if there's none, with your last try at any minute of any loop. One at 3:59 belongs to the room where you took it, wherever the gong then brings you. Using a thing and giving it are one action, but a `talk` or a `tell` is its own, even when it hands something over. Leaving an action undone isn't narrated, but its consequences are.
 - A plain `wait` or `follow` stops at news, or after ten minutes, so it may reach the gong from 3:50 on. No wait, follow, walk or replay carries on past four.
 - A plain `follow` ends with "Ten minutes have gone by." if that alone stopped it before four, so not if its tenth minute brings something new. One that's given a time never says so.
 - `four` means four o'clock only straight after `until`, `till` or `to`. A `wait`, `follow`, `repeat` or `redo` with `four` anywhere else is refused with its advice on times, even `follow pip until the four`. `4:00` needs no `until`.

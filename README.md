@@ -89,7 +89,7 @@ There are four secrets, seven ways for the tower to fall, several ways to save i
 - At four, you see the tower fall or stand. What fells it, and how each guest's story ends, are only tested. The narrator doesn't see who's in the ballroom then, so a difference in that isn't reported.
 - The report has exactly what differs from your last view of that room at that minute. A lasting difference, such as an absent guest, is reported only once while you stay in the room, unless it ends and begins again.
 - It has all that has just come into view, and any secret that you've just learned. It counts an event as new exactly once.
-- It has the outcome of any action but a wait or a walk. An outcome counts as new exactly once, and is set beside the same action's last outcome just when the two differ. Which actions count as the same is only tested.
+- It has the outcome of any action but a wait or a walk. An outcome counts as new exactly once, and is set beside the same action's last outcome just when the two differ. That's its last outcome in that room at that minute, or if it has none, its last anywhere. Which actions count as the same is only tested.
 - A report that's shortened for `quietly` keeps every difference, all that's seen, done or learned for the first time, and what becomes of the tower. It drops the other actions and sights, which are familiar. That a quiet replay tells each shortened report is only tested.
 
 **Commands.** The first two rules are about how a line is read. The rest only limit what it can cost, once it has been read. Beyond that, it's only tested that a line is read rightly, is refused only when it should be, and does what it asks.

@@ -117,6 +117,7 @@ pub fn Game.wake(edit self) -> Report {
   }
 
   claim @narrator.memory.outcomes == old @narrator.memory.outcomes
+  claim @narrator.memory.occasions == old @narrator.memory.occasions
   claim @narrator.memory.done == old @narrator.memory.done
   claim every room in old @narrator.memory.visited { @narrator.memory.visited.has(room) }
 

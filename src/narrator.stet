@@ -7,10 +7,14 @@ import ./turns { Sight, Turn }
 
 pub data Spot { minute: Minute, room: Room }
 
+// An action, with the room where it was taken and the minute when it was told.
+pub data Occasion { action: Action, room: Room, minute: Minute }
+
 // All that the caterer knows.
 pub data Memory {
-  views: Map<Spot, List<Sight>> = Map(),  // what was there last time
-  outcomes: Map<Action, Deed> = Map(),    // how each action turned out last time
+  views: Map<Spot, List<Sight>> = Map(),   // what was there last time
+  outcomes: Map<Action, Deed> = Map(),     // how each action turned out when it was last tried
+  occasions: Map<Occasion, Deed> = Map(),  // the same, for each room and minute
   seen: Set<Sight> = Set(),
   done: Set<Deed> = Set(),
   visited: Set<Room> = Set(),
@@ -113,6 +117,13 @@ spec fn last_view(memory: Memory, turn: Turn) -> List<Sight>? {
   memory.views.get(Spot { minute: turn.hour.minute, room: turn.hour.room })
 }
 
+// An action is taken in the room of the minute before, even if the gong then calls the caterer
+// away.
+spec fn occasion_of(stay: Stay, action: Action, turn: Turn) -> Occasion {
+  room = stay.room else turn.hour.room
+  Occasion { action: as_remembered(action), room, minute: turn.hour.minute }
+}
+
 pub fn Narrator.witness(edit self, action: Action, turn: Turn) -> Report {
   // Every difference from last time is reported, unless it's a lasting one that the player has
   // already heard of during this stay in the room.
@@ -186,10 +197,12 @@ pub fn Narrator.witness(edit self, action: Action, turn: Turn) -> Report {
   }
 
   // The player's own deed is always reported. It's new exactly once, and it's set beside the same
-  // action's last outcome just when the two differ.
+  // action's last outcome just when the two differ. That's its outcome in this room at this minute,
+  // if it has one.
   claim result.deed?.deed == turn.deed
   claim if result.deed is some(told) {
-    last = (old @memory.outcomes).get(as_remembered(action))
+    last = (old @memory.occasions).get(occasion_of(old @stay, action, turn))
+      else (old @memory.outcomes).get(as_remembered(action))
     told.is_new == not (old @memory.done).has(told.deed)
       and (if last == told.deed { told.last_time is none } else { told.last_time == last })
   }
@@ -198,12 +211,20 @@ pub fn Narrator.witness(edit self, action: Action, turn: Turn) -> Report {
     @memory.done.has(deed) == (turn.deed == deed or (old @memory.done).has(deed))
   }
 
-  // This deed becomes "last time" for its own action, and for no other.
+  // This deed becomes "last time" for its own action and occasion, and for no other.
   claim every other: Action {
     if other == as_remembered(action) and turn.deed is not none {
       @memory.outcomes.get(other) == turn.deed
     } else {
       @memory.outcomes.get(other) == (old @memory.outcomes).get(other)
+    }
+  }
+
+  claim every other: Occasion {
+    if other == occasion_of(old @stay, action, turn) and turn.deed is not none {
+      @memory.occasions.get(other) == turn.deed
+    } else {
+      @memory.occasions.get(other) == (old @memory.occasions).get(other)
     }
   }
 
@@ -218,6 +239,8 @@ pub fn Narrator.witness(edit self, action: Action, turn: Turn) -> Report {
   }
 
   spot = Spot { minute: turn.hour.minute, room: turn.hour.room }
+  began_in = @stay.room else spot.room
+  occasion = Occasion { action: as_remembered(action), room: began_in, minute: spot.minute }
   has_entered = @stay.room != spot.room
   if has_entered { @stay = Stay {} }
   changes = if @memory.views.get(spot) is some(last) {
@@ -230,7 +253,7 @@ pub fn Narrator.witness(edit self, action: Action, turn: Turn) -> Report {
     spot,
     has_entered,
     is_new_room: not @memory.visited.has(spot.room),
-    deed: turn.deed.map(deed => @memory.judge(action, deed)),
+    deed: turn.deed.map(deed => @memory.judge(occasion, deed)),
     sights: turn.sights,
     appeared: without(turn.sights, @stay.sights),
     new: turn.sights.filter(sight => not @memory.seen.has(sight)),
@@ -244,7 +267,7 @@ pub fn Narrator.witness(edit self, action: Action, turn: Turn) -> Report {
   }
 
   @stay = Stay { room: spot.room, sights: turn.sights, changes }
-  @memory.record(spot, action, turn)
+  @memory.record(spot, occasion, turn)
   report
 }
 
@@ -257,18 +280,19 @@ fn untold(differences: [Sight], told: [Sight]) -> List<Sight> {
   differences.filter(sight => not (sight.is_lasting() and told.has(sight)))
 }
 
-fn Memory.judge(self, action: Action, deed: Deed) -> DeedReport {
-  last = @outcomes.get(as_remembered(action))
+fn Memory.judge(self, occasion: Occasion, deed: Deed) -> DeedReport {
+  last = @occasions.get(occasion) else @outcomes.get(occasion.action)
   last_time: Deed? = if last == deed { none } else { last }
   DeedReport { deed, is_new: not @done.has(deed), last_time }
 }
 
-fn Memory.record(edit self, spot: Spot, action: Action, turn: Turn) {
+fn Memory.record(edit self, spot: Spot, occasion: Occasion, turn: Turn) {
   @views[spot] = turn.sights
   @seen.extend(turn.sights)
   @visited.add(spot.room)
   if turn.deed is some(deed) {
-    @outcomes[as_remembered(action)] = deed
+    @outcomes[occasion.action] = deed
+    @occasions[occasion] = deed
     @done.add(deed)
   }
 }

@@ -406,8 +406,11 @@ test "a gift is set beside last time, whether it's typed as USE or as GIVE" {
   fed = "take sausage; terrace; give sausage to dog; reset"
   lured = "{fed}; take sausage; wait 3:30; use sausage"
   expect reply(lured).contains("(Last time: Admiral absorbing a sausage.)")
-  expect reply("{lured}; reset; take sausage; terrace; give sausage to dog").starts_with(
-    "3:04 * This time, Admiral absorbing a sausage. (Last time: winning Admiral with a sausage.)"
+  back = "{lured}; reset; take sausage; terrace"
+  expect reply("{back}; give sausage to dog")
+    .starts_with("3:04 Again, Admiral absorbing a sausage.")
+  expect reply("{back}; wait 1; give sausage to dog").starts_with(
+    "3:05 * This time, Admiral absorbing a sausage. (Last time: winning Admiral with a sausage.)"
   )
 }
 
