@@ -849,3 +849,21 @@ test "an action at 3:59 belongs to the room where it's taken, and not to the bal
   expect reply("{ballroom}; {early}; {terrace}; {ballroom.replace("feed dog", "use sausage")}")
     .starts_with("4:00 Again, winning Admiral with a sausage. The gong.")
 }
+
+test "a quiet replay names the room of a minute that it tells, after a walk that it skipped" {
+  lived = "{terrace_hour}; wait 1; ballroom; garden; wait 3:12; cellar; reset"
+  script = "{lived}; tell pip knight; repeat quietly"
+  expect reply(script)
+    == "You retrace loop 2. 3:02 The ballroom. * Pip is here. Not so last time. "
+      + "3:12 The garden. * No sign this time of Pip. {view_after(script)} "
+      + "That's all there is. You gave up on loop 2 at 3:14. -- 3:14 in the cellar, loop 3 --"
+}
+
+test "a quiet replay names the room before an action, unless the replay began there" {
+  chat = "garden; terrace; wait 3:07; garden; talk teddy; reset"
+  warned = "garden; wait 3:06; reset; {chat}; garden; tell teddy ring"
+  talk = "* \"No flourishes,\" says Teddy"
+  expect reply("{warned}; terrace; repeat quietly")
+    .starts_with("You retrace loop 2. 3:09 The garden. {talk}")
+  expect reply("{warned}; redo quietly").starts_with("You retrace loop 2. 3:09 {talk}")
+}
