@@ -5,6 +5,7 @@ import ./actions { Action, Deed }
 import ./fairness { every_action }
 import ./game { Game }
 import ./hour { Hour, Secret }
+import ./house { Room }
 import ./narrator { Report, Spot }
 import ./page { Page }
 import ./prose { narrate }
@@ -209,6 +210,19 @@ pub fn check_abridged_minute(diary: [Entry], now: Entry, text: Str) {
   }
 
   expect text.is_empty() == not has_news
+}
+
+// Before four, a minute that's told begins with its room's name if the caterer has just walked in,
+// or the reader supposes them to be elsewhere. No room is named but for that.
+pub fn check_room_name(diary: [Entry], now: Entry, text: Str, supposed_room: Room?) {
+  room = now.spot.room
+  sentences = text[4..].split('.').map(sentence => Text(sentence.trim()))
+  headings = sentences.filter(sentence => Room.all.any(each => sentence == "the {each.name}"))
+  if now.spot.minute < 60 and (minute_before(diary, now.spot) is none or supposed_room != room) {
+    expect sentences[0] == "the {room.name}" and headings.size == 1
+  } else {
+    expect headings == []
+  }
 }
 
 fn is_first_visit(diary: [Entry], now: Entry) -> Bool {

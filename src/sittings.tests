@@ -12,8 +12,8 @@ import ./looking { look_around }
 import ./minutes { Minute, clock_time, parse_time }
 import ./page { Page }
 import ./playthroughs {
-  Entry, check_abridged_minute, check_minute, flattened, has_learned, has_seen, is_quiet,
-  is_same_action, next_entry, waking,
+  Entry, check_abridged_minute, check_minute, check_room_name, flattened, has_learned, has_seen,
+  is_quiet, is_same_action, next_entry, waking,
 }
 import ./session { Session }
 import ./story/frame
@@ -306,13 +306,16 @@ fn Model.check_page(edit self, page: Page, start: Int) {
   @remarks.push("-- {clock_time(@hour.minute)} {@hour.room.as_place()}, loop {@loops.size + 1} --")
   expect remarks == flattened(replace(edit @remarks, []).join(" "))
 
-  var told = 0
+  // Each reply ends by saying where the caterer is.
+  var told = 0, supposed_room = @diary[..start].last()?.spot.room
   for index in start..@diary.size {
     entry = @diary[index]
     var text = ""
     if story.get(told) is some(passage) and passage.minute == entry.spot.minute {
       text = flattened(passage.text)
       told += 1
+      check_room_name(@diary[..index], entry, text, supposed_room)
+      supposed_room = entry.spot.room
     }
 
     if @abridged.has(index) {
@@ -494,6 +497,29 @@ test "a quiet replay prints what the model expects, and changes no later answer"
       expect page == full_page
     }
   }
+}
+
+// Random commands seldom replay an hour that roams, with a change that shows in several rooms.
+test "an hour that's changed and redone quietly prints what the model expects" (seed: u64) {
+  var rng = random.new(seed), sitting = Sitting()
+  for line in learn_everything.split(';') { sitting.enter(commands.parse(line)) }
+  while sitting.model.hour.minute < 50 {
+    sitting.meddle(edit rng)
+    sitting.enter(:walk(pick(Room.all, edit rng)))
+    sitting.enter(:wait(:minutes(1 + rng.below(5))))
+  }
+
+  for _ in 0..4 {
+    sitting.enter(:reset)
+    for _ in 0..rng.below(3) { sitting.meddle(edit rng) }
+    sitting.enter(with_account(any_redo(sitting.model, edit rng), :quiet))
+    sitting.enter(:redo(2, none, [], :quiet))
+  }
+}
+
+fn Sitting.meddle(edit self, edit rng: random.Rng) {
+  possible = deeds.filter(action => @model.refusal(action) is none)
+  if not possible.is_empty() { @enter(:act(pick(possible, edit rng))) }
 }
 
 test "from three o'clock, REDO prints the very lines that REPEAT does" (seed: u64) {
