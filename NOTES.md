@@ -20,6 +20,7 @@
 13. From 3:00, with nothing left out, `redo` takes the same steps and prints the same words as `repeat`.
 14. A quiet `repeat` or `redo` takes the same steps, and stops at the same minute, as that line without `quietly`. Every later line gets the same answer as if I'd left the word out.
 15. Repeating from 3:00 the loop that I've just lived marks nothing with `*`.
+16. No minute is told under another room's name.
 
 ## Other rules that a player would notice
 - An action takes one minute, and so does each room of a walk.
@@ -41,7 +42,8 @@
 - A `redo` that reaches its time, or four, lists the errands from before that minute that are neither done nor left out. At four, the list comes after the tower falls or stands, and before the waking or the closing words.
 - A `redo` ends sooner, with no list, only if an errand that's due is refused in its own room, or if the old loop was given up by this minute and no errand is left.
 - `quietly` may stand anywhere after `repeat`, `replay`, `r` or `redo`, even twice, or between `until` and `four`. The rest of the line is read as if it weren't there.
-- A quiet replay tells a difference, or a room, guest, prop, departure, event or outcome that you've never seen, at its own time and in the usual words. It leaves out the rest of that minute, but for the room's name if you've just walked in.
+- A quiet replay tells a difference, or a room, guest, prop, departure, event or outcome that you've never seen, at its own time and in the usual words. It leaves out the rest of that minute.
+- Before four, a minute that a quiet replay tells begins with its room's name, even ahead of an action, if you've just walked in or the last minute told was in another room. The first is compared with the room where the replay began.
 - A quiet replay that takes a step and ends before four prints what `look` would, before any reason for stopping or list of errands. One that reaches four tells the gong and the tower in its place, and skips a familiar action at 3:59 like any other.
 - "Last time" is the latest loop in which you stood in that room at that minute. An event is familiar if you've seen it in any loop.
 - A lasting difference, such as an absent guest, is told when it begins and whenever you walk in on it, and not every minute.

@@ -38,7 +38,8 @@ fn DeedReport.is_news(self) -> Bool { @is_new or @last_time is not none }
 // What there is to tell about one minute.
 pub data Report {
   spot: Spot,
-  has_entered: Bool,  // the caterer has just walked in, or woken
+  has_entered: Bool,               // the caterer has just walked in, or woken
+  has_moved_untold: Bool = false,  // the caterer came here in minutes that a quiet replay skipped
   is_new_room: Bool,
   deed: DeedReport?,
   sights: List<Sight>,    // everything in view, whether or not it's worth telling
@@ -88,6 +89,29 @@ pub fn Report.abridged(self) -> Report? {
 
   appeared = @appeared.filter(sight => is_finale or @new.has(sight) or @changes.gained.has(sight))
   Report { ..self, deed, appeared }
+}
+
+// The minutes that a quiet replay tells, if it began in `start`.
+pub fn quiet_account(reports: [Report], start: Room) -> List<Report> {
+  // It has each abridged report, in order.
+  spec kept = reports.filter_map(report => report.abridged())
+  claim result.size == kept.size and every at, told in result {
+    identical(told, Report { ..kept[at], has_moved_untold: told.has_moved_untold })
+  }
+
+  // The room never changes between two of them unless the second says so, one way or the other.
+  claim every at, told in result {
+    last_room = if at == 0 { start } else { result[at - 1].spot.room }
+    told.has_moved_untold == (told.spot.room != last_room and not told.has_entered)
+  }
+
+  var account = reports.filter_map(report => report.abridged()), room = start
+  for edit report in account {
+    report.has_moved_untold = report.spot.room != room and not report.has_entered
+    room = report.spot.room
+  }
+
+  account
 }
 
 // How a spot differs from last time.

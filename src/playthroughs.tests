@@ -257,7 +257,7 @@ fn check_differences(diary: [Entry], now: Entry, text: Str) {
 
   var recalled = List<Text>()
   if other_outcome(diary, now) is some(last) {
-    expect text[4..].starts_with(" * ")
+    expect text[4..].trim_prefix(" the {now.spot.room.name}.").starts_with(" * ")
     recalled.push(deed_words(last).phrase)
   } else if gained.is_empty() and missing.is_empty() {
     expect marked is none

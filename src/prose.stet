@@ -29,7 +29,12 @@ pub fn narrate(edit page: Page, report: Report) {
 }
 
 fn paragraphs(report: Report) -> List<Paragraph> {
-  var told = if report.deed is some(deed) { deed_paragraphs(deed) } else { List<Paragraph>() }
+  var told = List<Paragraph>()
+  if report.has_moved_untold and report.spot.minute < four_o_clock {
+    told.push(Paragraph { mark: :plain, text: "The {report.spot.room.name}." })
+  }
+
+  if report.deed is some(deed) { told.append(deed_paragraphs(deed)) }
 
   unchanged = report.appeared.filter(sight => {
     not report.changes.gained.has(sight)

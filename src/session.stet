@@ -9,7 +9,7 @@ import ./hour { Guest, Hour }
 import ./house { Room }
 import ./looking
 import ./minutes { Minute, clock_time, four_o_clock }
-import ./narrator { Report }
+import ./narrator { Report, quiet_account }
 import ./notebook
 import ./page { Page }
 import ./prose { narrate }
@@ -297,8 +297,9 @@ fn Session.repeat(edit self, loop_number: Int, chosen_end: Minute?, account: Acc
     fail Objection { message: given_up_words(loop_number, script.size) }
   }
 
+  start = @game.hour.room
   replay = @game.replay(script, min(end, script.size))
-  @tell_retraced(loop_number, replay.reports, account)
+  @tell_retraced(loop_number, start, replay.reports, account)
   now = @game.hour.minute
   if replay.obstacle is some(obstacle) {
     @page.say(stop_words(loop_number, now, script[now], obstacle))
@@ -354,8 +355,9 @@ fn Session.redo(
 
   @game.leave_out(loop_number, without)
   plan = @game.plan(loop_number)
+  start = @game.hour.room
   redo = @game.redo(plan, end)
-  @tell_retraced(loop_number, redo.reports, account)
+  @tell_retraced(loop_number, start, redo.reports, account)
   match redo.end {
     :refused(due, refusal) => @page.say(stop_words(loop_number, due, plan[due], :refused(refusal)))
     :nothing_left => @page.say(ran_out_words(loop_number, plan.size))
@@ -381,13 +383,19 @@ fn after_redo(game: Game, loop_number: Int, chosen_end: Minute?, without: [Minut
   after
 }
 
-fn Session.tell_retraced(edit self, loop_number: Int, reports: [Report], account: Account) {
+fn Session.tell_retraced(
+  edit self,
+  loop_number: Int,
+  start: Room,
+  reports: [Report],
+  account: Account,
+) {
   if reports.is_empty() { return }
   @page.say("You retrace loop {loop_number}.")
   match account {
     :full => for report in reports { narrate(edit @page, report) }
     :quiet => {
-      for report in reports.filter_map(whole => whole.abridged()) { narrate(edit @page, report) }
+      for report in quiet_account(reports, start) { narrate(edit @page, report) }
       @page.blank()
       if not @game.hour.is_over() { looking.look_around(edit @page, @game.hour) }
     }
