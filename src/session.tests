@@ -869,3 +869,16 @@ test "a quiet replay names the room before an action, unless the replay began th
     .starts_with("You retrace loop 2. 3:09 The garden. {talk}")
   expect reply("{warned}; redo quietly").starts_with("You retrace loop 2. 3:09 {talk}")
 }
+
+test "a quiet replay tells a room and minute where you've never stood, so it can be recalled" {
+  lived = "{terrace_hour}; garden; talk teddy; kitchen; take towel; reset"
+  script = "{lived}; wait 3:11; redo quietly"
+  frantic = deed_words(:teddy_is_frantic).full.replace("\n", " ")
+  expect reply(script)
+    == "You retrace loop 2. 3:12 The garden. Pip and Teddy are here. "
+      + "3:13 * {frantic} (Last time: Teddy promising a flourish.) "
+      + "3:14 The kitchen. 3:15 Again, taking a tea towel. {view_after(script)} "
+      + "That's all there is. You gave up on loop 2 at 3:04. -- 3:15 in the kitchen, loop 3 --"
+  expect reply("{script}; reset; tell pip knight; garden; wait 3:12")
+    .ends_with("3:12 * No sign this time of Pip. -- 3:12 in the garden, loop 4 --")
+}
