@@ -189,7 +189,13 @@ pub fn check_minute(diary: [Entry], now: Entry, text: Str) {
 }
 
 // A minute of a quiet replay tells what's new or different, and the tower at four, and no more.
+// Where the caterer has never stood at that minute, it tells all that any minute does.
 pub fn check_abridged_minute(diary: [Entry], now: Entry, text: Str) {
+  if not diary.any(entry => entry.spot == now.spot) {
+    check_minute(diary, now, text)
+    return
+  }
+
   check_differences(diary, now, text)
   check_first_tellings(diary, now, text)
 
