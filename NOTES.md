@@ -1,9 +1,5 @@
 # Notes
 
-## Open questions about the spec
-- Should `quietly` hide what's different or new? Its ticket skips the whole account because "I've read about those guests and events before", but a replay can meet something else, and SPEC.md says that any difference is always narrated. So rules 4 and 5 win: a quiet replay still tells whatever differs from last time, or has never been seen.
-- Should `quietly` announce a familiar guest in a room and minute where you've never stood? Today it doesn't, as its ticket asks. That minute still becomes "last time", so a later loop may say "No sign this time of Teddy" of a sighting that was skipped.
-
 ## Rules that must always hold
 1. If I do the same things, I get the same hour, whatever I know and whichever loop it is.
 2. When I wake at three, everything is back where it was, and I've forgotten nothing.
@@ -12,7 +8,7 @@
 5. I read an event in full the first time, beside what happened last time, and only a phrase after that, unless I've asked to skip it with `quietly`.
 6. The tower can be saved, but only with something that I learned in an earlier loop.
 7. I never lose the hour, or the game, to a command that didn't ask for that.
-8. Whatever comes into view is told in that minute, by a sentence of its own or by the event that put it there. Only `quietly` skips any of it, and only what I've read before and isn't different from last time. So the narrator never recalls something that I've never been told of.
+8. Whatever comes into view is told in that minute, by a sentence of its own or by the event that put it there. Only `quietly` skips any of it, and only what I've read before and isn't different from last time, where I've stood at that minute before. So the narrator never recalls something that I've never been told of.
 9. A `wait` or a `follow` that's given no time never costs me more than ten minutes.
 10. A line that takes, uses or gives a thing never handles a different one from the one that I named, and never hands it to a different guest.
 11. A refused line costs no time and changes nothing.
@@ -42,7 +38,7 @@
 - A `redo` that reaches its time, or four, lists the errands from before that minute that are neither done nor left out. At four, the list comes after the tower falls or stands, and before the waking or the closing words.
 - A `redo` ends sooner, with no list, only if an errand that's due is refused in its own room, or if the old loop was given up by this minute and no errand is left.
 - `quietly` may stand anywhere after `repeat`, `replay`, `r` or `redo`, even twice, or between `until` and `four`. The rest of the line is read as if it weren't there.
-- A quiet replay tells a difference, or a room, guest, prop, departure, event or outcome that you've never seen, at its own time and in the usual words. It leaves out the rest of that minute.
+- A quiet replay tells a difference, or a room, guest, prop, departure, event or outcome that you've never seen, at its own time and in the usual words. It leaves out the rest of that minute, unless you've never stood in that room at that minute. Then it tells just what a plain replay would, which may be nothing.
 - Before four, a minute that a quiet replay tells begins with its room's name, even ahead of an action, if you've just walked in or the last minute told was in another room. The first is compared with the room where the replay began.
 - A quiet replay that takes a step and ends before four prints what `look` would, before any reason for stopping or list of errands. One that reaches four tells the gong and the tower in its place, and skips a familiar action at 3:59 like any other.
 - "Last time" is the latest loop in which you stood in that room at that minute. An event is familiar if you've seen it in any loop.

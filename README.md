@@ -39,7 +39,7 @@ Choose `repeat` to take an earlier loop's very steps at their very minutes. It s
 - `without 3:04 and 3:06`, before or after the time to stop, leaves those errands out of every `redo` of that loop until you next wake. Every time after `without` belongs to it, up to any `until`, `till` or `to`.
 - At your chosen time, or at four, it lists any earlier errands that are left undone. It stops sooner if the game refuses an errand, since it doesn't search or wait for a guest, or if you'd given up the old loop by then and no errand is left.
 
-Add `quietly` anywhere after `repeat` or `redo` to skip the minute-by-minute account, for that line alone. You get what `look` would print where it ends, or the gong and the tower at four, and then whatever usually follows. The skipped minutes are still lived, so you can `recall`, `repeat` or `redo` them. Anything that differs from last time, or that you've never seen, is still told.
+Add `quietly` anywhere after `repeat` or `redo` to skip the minute-by-minute account, for that line alone. You get what `look` would print where it ends, or the gong and the tower at four, and then whatever usually follows. The skipped minutes are still lived, so you can `recall`, `repeat` or `redo` them. Anything that differs from last time, or that you've never seen, is still told. Where you've never stood in that room at that minute, you get the plain account. Before four, a minute that's told names its room if you've moved since the last one.
 
 The narrator tells an event in full once, and after that in a phrase. A `*` marks what differs from last time. Here is the first puzzle, spoiled. Type `go terrace` and `wait until 4:00`. Then, in the second loop, `tell pip knight` and `redo until 3:20`:
 
@@ -90,7 +90,8 @@ There are four secrets, seven ways for the tower to fall, several ways to save i
 - The report has exactly what differs from your last view of that room at that minute. A lasting difference, such as an absent guest, is reported only once while you stay in the room, unless it ends and begins again.
 - It has all that has just come into view, and any secret that you've just learned. It counts an event as new exactly once.
 - It has the outcome of any action but a wait or a walk. An outcome counts as new exactly once, and is set beside the same action's last outcome just when the two differ. That's its last outcome in that room at that minute, or if it has none, its last anywhere. Which actions count as the same is only tested.
-- A report that's shortened for `quietly` keeps every difference, all that's seen, done or learned for the first time, and what becomes of the tower. It drops the other actions and sights, which are familiar. That a quiet replay tells each shortened report is only tested.
+- A report that's shortened for `quietly` keeps every difference, all that's seen, done or learned for the first time, and what becomes of the tower. Where you've never stood in that room at that minute, it keeps everything. Elsewhere it drops the other actions and sights, which are familiar.
+- The shortened reports keep their order, and each says so if it's in another room than the one before. That a quiet replay prints them, and names that room, is only tested.
 
 **Commands.** The first two rules are about how a line is read. The rest only limit what it can cost, once it has been read. Beyond that, it's only tested that a line is read rightly, is refused only when it should be, and does what it asks.
 - `quit` or `q` alone is always read as quitting, and `reset`, `sleep`, `wake` or `wake up` alone as giving up the hour. No other line is. Splitting a line into words, and dropping its punctuation, is only tested.

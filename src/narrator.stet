@@ -41,6 +41,7 @@ pub data Report {
   has_entered: Bool,               // the caterer has just walked in, or woken
   has_moved_untold: Bool = false,  // the caterer came here in minutes that a quiet replay skipped
   is_new_room: Bool,
+  is_new_spot: Bool,  // the caterer has never stood in this room at this minute
   deed: DeedReport?,
   sights: List<Sight>,    // everything in view, whether or not it's worth telling
   appeared: List<Sight>,  // not in view a minute ago
@@ -52,14 +53,15 @@ pub data Report {
 pub fn Report.has_new_story(self) -> Bool { @new.any(sight => sight.is_story()) }
 
 // Leaves out what the player has read before, unless it differs from last time or is what becomes
-// of the tower. Returns none if that leaves nothing to tell.
+// of the tower. A new spot loses nothing, since a later loop may recall it. Returns none if that
+// leaves nothing to tell.
 pub fn Report.abridged(self) -> Report? {
   // No difference is lost, and nothing that's seen, done or learned for the first time.
   claim if result is some(kept) {
     identical(kept, Report { ..self, deed: kept.deed, appeared: kept.appeared })
   }
 
-  claim if @deed is some(told) and (told.is_new or told.last_time is not none) {
+  claim if @deed is some(told) and (@is_new_spot or told.is_new or told.last_time is not none) {
     result?.deed == told
   } else {
     result?.deed is none
@@ -69,18 +71,24 @@ pub fn Report.abridged(self) -> Report? {
     every sight: Sight {
       kept.appeared.has(sight)
         == (@appeared.has(sight)
-          and (@spot.minute == 60 or @new.has(sight) or @changes.gained.has(sight)))
+          and (@is_new_spot or @spot.minute == 60 or @new.has(sight) or @changes.gained.has(sight)))
     }
   }
 
-  // A minute is skipped just when it's before four, and all of it is familiar and unchanged.
+  // A minute is skipped just when it's before four, and all of it is familiar and unchanged. At a
+  // new spot, nothing may have happened at all.
   claim (result is none)
     == (@spot.minute < 60
       and @changes == Changes {}
       and @new.is_empty()
       and @learned.is_empty()
       and not @is_new_room
+      and (not @is_new_spot or (not @has_entered and @deed is none and @appeared.is_empty()))
       and (@deed is none or (@deed is some(told) and not told.is_new and told.last_time is none)))
+
+  if @is_new_spot and (@has_entered or @deed is not none or not @appeared.is_empty()) {
+    return self
+  }
 
   is_finale = @spot.minute == four_o_clock
   deed = if @deed is some(told) and told.is_news() { @deed } else { none }
@@ -202,6 +210,8 @@ pub fn Narrator.witness(edit self, action: Action, turn: Turn) -> Report {
     @memory.seen.has(sight) == (turn.sights.has(sight) or (old @memory.seen).has(sight))
   }
 
+  claim result.is_new_spot == (last_view(old @memory, turn) is none)
+
   // This view becomes "last time" for its own spot, and for no other.
   claim every other: Spot {
     if other.minute == turn.hour.minute and other.room == turn.hour.room {
@@ -277,6 +287,7 @@ pub fn Narrator.witness(edit self, action: Action, turn: Turn) -> Report {
     spot,
     has_entered,
     is_new_room: not @memory.visited.has(spot.room),
+    is_new_spot: not @memory.views.has(spot),
     deed: turn.deed.map(deed => @memory.judge(occasion, deed)),
     sights: turn.sights,
     appeared: without(turn.sights, @stay.sights),

@@ -90,6 +90,16 @@ test "an abridged report keeps an action only if its outcome is new or different
   }
 }
 
+test "a new spot isn't abridged, and is skipped only if nothing happens there" {
+  var narrator = Narrator()
+  _ = narrator.watch(1, :garden, [:guest(:teddy)])
+  narrator.begin_loop()
+  entered = narrator.watch(2, :garden, [])
+  joined = narrator.watch(3, :garden, [:guest(:teddy)])
+  expect entered.abridged() == entered and joined.abridged() == joined
+  expect narrator.watch(4, :garden, [:guest(:teddy)]).abridged() is none
+}
+
 test "what becomes of the tower is never abridged" {
   var narrator = Narrator()
   for _ in 0..2 {

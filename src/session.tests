@@ -790,7 +790,8 @@ test "QUIETLY changes no refusal, and means nothing to other commands" {
 test "a quiet replay still tells what differs, and a new consequence in full" {
   script = "{terrace_hour}; tell pip knight; redo until 3:20 quietly"
   expect reply(script)
-    == "You retrace loop 1. 3:11 The terrace. * No sign this time of Pip. "
+    == "You retrace loop 1. 3:02 The garden. Teddy is here. "
+      + "3:11 The terrace. * No sign this time of Pip. "
       + "3:12 * No sign this time of Pip leaving for the garden. 3:17 * No sign this time of Pip. "
       + "3:20 * Nobody rescues Admiral. He walks to the end of his lead, finds that it is still "
       + "there, and pours himself onto the flagstones for a nap. Admiral is tied to the railing. "
@@ -808,7 +809,8 @@ test "a quiet replay still tells an action that turns out differently" {
 test "a quiet replay still tells what you've never seen, where there's no last time" {
   late = reply("garden; talk teddy; reset; wait 3:04; redo quietly")
   expect late.starts_with(
-    "You retrace loop 1. 3:06 The garden. Teddy, the best man, is practicing a flourish."
+    "You retrace loop 1. 3:05 The garden. Teddy is here. "
+      + "3:06 Again, Teddy promising a flourish. Teddy, the best man, is practicing a flourish."
   )
   expect late.contains("[A secret: Teddy drops the RING in the fountain at 3:06.] The garden.")
 
