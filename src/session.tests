@@ -884,3 +884,39 @@ test "a quiet replay tells a room and minute where you've never stood, so it can
   expect reply("{script}; reset; tell pip knight; garden; wait 3:12")
     .ends_with("3:12 * No sign this time of Pip. -- 3:12 in the garden, loop 4 --")
 }
+
+test "a colon after a name doesn't send the line to another guest" {
+  told = "{learn_everything}; terrace; wait 3:10; tell odile: the colonel wrote you a letter"
+  expect reply(told).starts_with("3:11 You tell Odile")
+  expect reply(told).contains("I shall see to it at half past.")
+  asked = reply("{told}; ask odile: what about the colonel?")
+  expect asked.starts_with("3:12") and asked.contains("I am revising forty-one years.")
+}
+
+test "punctuation doesn't hide a name" {
+  var plain = session_after(learn_everything), marked = session_after(learn_everything)
+  for (typed, meant) in [
+    ("tell pip: knight", "tell pip knight"),
+    ("follow (pip) 1", "follow pip 1"),
+    ("go [terrace]", "go terrace"),
+    ("tell odile “letter”", "tell odile letter"),
+  ] {
+    expect marked.respond(typed) == plain.respond(meant)
+  }
+
+  expect marked.game.hour.courtship is :hinted
+}
+
+test "LOVE is the letter only if no other secret is named" {
+  text = reply(
+    each(
+      "garden; wait 4:00; ballroom; tell ines she'll love the rainbow",
+      "{learn_everything}; ballroom; tell ines she will love the rainbow",
+    )
+  )
+
+  expect text.starts_with("3:02 \"The fountain,\" you tell Ines.")
+  expect text.contains("Ines leaves for the terrace.")
+  expect reply("{learn_everything}; terrace; tell odile about his love")
+    .starts_with("3:03 You tell Odile what the Colonel writes")
+}
