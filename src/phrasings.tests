@@ -1,7 +1,7 @@
 // Tries words in every order, and asks that whatever is read from a line was plainly said in it.
 import ./actions { Action }
 import ./commands { Command, Confusion, parse }
-import ./hour { Guest, Item }
+import ./hour { Guest, Item, Secret }
 import ./minutes { Minute, clock_time }
 
 // Every way to follow the verb with up to three of the words.
@@ -194,6 +194,50 @@ test "a line that takes, uses or gives is read by the things and the guests that
       :understood(:act(action)) => "{action}"
       :understood(_) => "another command"
       :refused(confusion) => Text(confusion.message)
+    }
+  })
+
+  expect misread == []
+}
+
+const verbs_with_names = """
+  go walk run enter follow f look l examine x search take get pick grab catch move open use put tie
+  mop wipe ice chill feed give show return talk ask speak pet tell warn knight close shut draw wake
+  """
+
+// Each ~ stands for the punctuation before a name, and each ^ for the punctuation after it.
+fn is_misled_by_punctuation(line: Str) -> Bool {
+  plain = reading(line.replace("~", "").replace("^", ""))
+  [("", ":"), ("[(", ")];"), ("“", "”…"), ("« ", " »"), (", ", " ... —")].any(((before, after)) => {
+    reading(line.replace("~", before).replace("^", after)) != plain
+  })
+}
+
+test "punctuation around a name never changes how a line is read" {
+  verb = each(verbs_with_names.words().list())
+  lines = lines_from(verb, "~odile^ colonel ~ring^ ~garden^ ~n^ ~curtains^")
+  expect lines.filter(line => is_misled_by_punctuation(line)) == []
+}
+
+test "nor does it beside a time, or where the name is the line's first word" {
+  opening = each("follow", "follow ~the best man^", "~terrace^", "~e^")
+  lines = lines_from(opening, "~pip^ for until 5 (5) 3:20 four")
+  expect lines.filter(line => is_misled_by_punctuation(line)) == []
+}
+
+test "a time or a number keeps the punctuation that a name would lose" {
+  time =
+    each("(5)", "-5", ".5", "5:", "5 !", "( 5 )", "until [3:20]", "until ; 3:20", "until (four)")
+  expect parse("{each("wait", "follow pip", "follow (pip)")} {time}") fails _
+}
+
+test "a TELL is of the first secret named, and LOVE names one only if nothing else does" {
+  misread = lines_from("tell ines", "love knight ring letter rainbow the").filter(line => {
+    secrets = line.words().filter_map(word => Secret.from_name(word))
+    reading(line) != match secrets {
+      [first, ..] => :understood(:act(:tell(:ines, first)))
+      [] if line.contains("love") => :understood(:act(:tell(:ines, :letter)))
+      [] => :refused(:which_secret)
     }
   })
 
