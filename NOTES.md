@@ -17,6 +17,7 @@
 14. A quiet `repeat` or `redo` takes the same steps, and stops at the same minute, as that line without `quietly`. Every later line gets the same answer as if I'd left the word out.
 15. Repeating from 3:00 the loop that I've just lived marks nothing with `*`.
 16. No minute is told under another room's name.
+17. Punctuation around a name never changes what a line does.
 
 ## Other rules that a player would notice
 - An action takes one minute, and so does each room of a walk.
@@ -52,3 +53,4 @@
 - "One thing at a time." comes before any other refusal of a `take`, `use`, `give` or `feed`, such as who's here or what you carry.
 - A `use` that names a guest has the refusals and the outcome of that `give`, and is a gift in `recall` and in a replay. One that names no guest goes to whoever or whatever in the room calls for the thing.
 - In a `take`, `use`, `give` or `feed`, `lead` is one of Admiral's names, as a thing or as a guest. `mop`, `wipe` and `chill` name a thing only as the line's verb.
+- Rooms, directions, secrets and scenery are names too, even a room or a direction with no verb, as in `[terrace]`. Punctuation that stands apart counts as the name's if it's next to one, so `follow pip - 5` is five minutes, while `follow pip -5` and `follow pip (5)` are refused. Symbols such as `<` and `+` aren't punctuation.

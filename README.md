@@ -24,14 +24,14 @@ It reads and prints whole lines. Nothing is saved when you quit.
 
 A `wait` or a `follow` that's given no time stops at news, and lasts ten minutes at most. The word `four` is a time only straight after `until`, `till` or `to`, so `wait four` is refused.
 
-The game picks the names out of a line, and doesn't guess at its grammar. For `take`, `use`, `give`, `feed` and the verbs that mean the same:
+The game picks the names out of a line, and doesn't guess at its grammar. A name may have any punctuation around it, but needs a space to part it from the next word. For `take`, `use`, `give`, `feed` and the verbs that mean the same:
 - The thing is the one that you name: a sausage, the towel, the ice, the coffee, the ring or Admiral. `mop` and `wipe` name the towel, and `ice` and `chill` the ice. `feed` means a sausage if you name no thing.
 - Admiral is the thing only if you name no other, and never after `feed`. Otherwise he's a guest.
 - Two different things get "One thing at a time." So do two different guests, except after `take`, which ignores guests. Two names for the same one count once.
 - A `use` that names a guest is a `give`, so `use sausage on odile` offers it to her.
-- Every other word is ignored, even `not`, `magnum` or `odile's`. A name may have punctuation around it, but needs a space to part it from the next word.
+- Every other word is ignored, even `not`, `magnum` or `odile's`.
 
-`talk` and `tell` go to the first guest that you name, so you can `ask odile about the colonel`.
+`talk` and `tell` go to the first guest that you name, so you can `ask odile about the colonel`. A `tell` passes on just one secret, the first that you name, whether or not you know it. `love` means the letter only if the line names no other secret, so you can `tell ines she'll love the rainbow`.
 
 Choose `repeat` to take an earlier loop's very steps at their very minutes. It stops as soon as you're out of step. Choose `redo` when you've done something extra, or want to leave something out:
 - An *errand* is any step of that loop but a wait or a walk. `redo` runs the errands in order, at the times that `recall` lists or as soon after as it can walk to their rooms. In between, it makes for wherever the old loop was going.
@@ -106,7 +106,7 @@ There are four secrets, seven ways for the tower to fall, several ways to save i
 - What `repeat`, `redo`, `follow`, `wait`, `reset` and walks print, which loop `repeat` or `redo` picks, the way that `follow` takes, the news at which a plain `wait` or `follow` stops, and when `follow` says that its ten minutes are up. Random sittings, with loops that are given up early, check each whole reply against a plain model. The model shares the rules of a single minute and the story's text with the game.
 - What `quietly` tells and skips, and the view that it ends with. Random sittings check those against the model, and every later reply against a game that never hears the word.
 - That without `quietly`, whatever comes into view is told in that minute, by its own sentence or by the event that put it there. A test tries every minute that can be played, against everything that could have been there last time.
-- How the rest of a line is read, including that nothing is mistaken for four o'clock, and that a `wait` or a `follow` with no time is read as a plain one. Tests follow each verb with up to three words from a short list.
+- How the rest of a line is read, including which secret a `tell` means, that punctuation around a name changes nothing, that nothing is mistaken for four o'clock, and that a `wait` or a `follow` with no time is read as a plain one. Tests follow each verb with up to three words from a short list.
 - That no first loop can save the tower, and that every scene and ending can be reached. A test searches every way that the hour can go.
 - That a passage is true in every hour that tells it, where it names a guest, the curtains, the magnum, the bucket or the ring. The same search finds the doubtful sentences, and src/passages.tests lists those that were read and kept.
 - The guests' routines, what each action changes, what `look` and the notebook print, and that the hints lead to the best ending.

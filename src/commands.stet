@@ -2,7 +2,7 @@
 // "give the dog a sausage" means the same as "give sausage dog".
 import unicode
 import ./actions { Action }
-import ./hour { Guest, Item }
+import ./hour { Guest, Item, Secret }
 import ./house { Direction, Room }
 import ./minutes { Minute, parse_time }
 import ./nouns { direction_named, guest_named, item_named, room_named, secret_named }
@@ -67,22 +67,24 @@ pub fn parse(line: Str) -> Command {
   }
 
   words = words_of(line)
-  if giving_up(unpunctuated(words)) is some(command) { return command }
+  bare_words = unpunctuated(words)
+  if giving_up(bare_words) is some(command) { return command }
   if line.trim() == "?" { return :help }
 
+  // Punctuation means nothing around a name, but it can be part of a time or a number.
   verb = words.first() else fail Confusion.unknown_verb
   rest = words[1..]
   match verb {
-    "go" | "walk" | "run" | "enter" => destination(rest) else fail Confusion.where
+    "go" | "walk" | "run" | "enter" => destination(unpunctuated(rest)) else fail Confusion.where
     "wait" | "z" | "follow" | "f" if has_bare_four(words) => fail Confusion.when
     "wait" | "z" => :wait(span(rest))
-    "follow" | "f" => :follow(guest(rest), span(rest.filter(word => not names_guest(word))))
+    "follow" | "f" => :follow(guest(unpunctuated(rest)), span(without_guests(rest)))
     "repeat" | "replay" | "r" => repeat(words)
     "redo" => redo(words)
     "look" | "l" | "examine" | "x" | "search" => if rest.all(word => word == "around") {
       :look
     } else {
-      :examine(rest)
+      :examine(unpunctuated(rest))
     }
     "inventory" | "i" => :inventory
     "map" => :map
@@ -91,8 +93,8 @@ pub fn parse(line: Str) -> Command {
     "recall" => recall(rest)
     "hint" | "think" => :hint
     "help" => :help
-    _ if action(verb, rest) is some(chosen) => :act(chosen)
-    else => destination(words[..1]) else fail Confusion.unknown_verb
+    _ if action(verb, unpunctuated(rest)) is some(chosen) => :act(chosen)
+    else => destination(bare_words.first_items(1)) else fail Confusion.unknown_verb
   }
 }
 
@@ -136,9 +138,13 @@ fn words_of(line: Str) -> List<Text> {
 // A word that's all punctuation is dropped, so that "quit ..." has nothing after its verb.
 fn unpunctuated(words: [Text]) -> List<Text> {
   words.filter_map(word => {
-    bare = unicode.trim_where(word, c => unicode.category(c).label.starts_with("P"))
-    if bare.is_empty() { none } else { Text(bare) }
+    trimmed = bare(word)
+    if trimmed.is_empty() { none } else { Text(trimmed) }
   })
+}
+
+fn bare(word: Str) -> Str {
+  unicode.trim_where(word, c => unicode.category(c).label.starts_with("P"))
 }
 
 // Returns none unless the verb is one for giving up the hour or the game. Neither can be undone, so
@@ -157,17 +163,16 @@ fn giving_up(words: [Text]) -> Command? {
 // Returns none if the verb isn't one that takes a minute.
 fn action(verb: Str, words: [Text]) -> Action? {
   match verb {
-    "take" | "get" | "pick" | "grab" | "catch" | "move" => :get(portable(unpunctuated(words)))
+    "take" | "get" | "pick" | "grab" | "catch" | "move" => :get(portable(words))
     "untie" | "free" | "push" | "kick" | "break" | "smash" => fail Confusion.sabotage
     "open" if words.has("curtains") => fail Confusion.sabotage
-    "use" | "put" | "tie" => use(unpunctuated(words))
-    "mop" | "wipe" => use(unpunctuated(words) + ["towel"])
-    "ice" | "chill" => use(unpunctuated(words) + ["ice"])
-    "feed" => feed(unpunctuated(words))
-    "give" | "show" | "return" => gift(unpunctuated(words))
+    "use" | "put" | "tie" => use(words)
+    "mop" | "wipe" => use(words + ["towel"])
+    "ice" | "chill" => use(words + ["ice"])
+    "feed" => feed(words)
+    "give" | "show" | "return" => gift(words)
     "talk" | "ask" | "speak" | "pet" => :talk(guest(words))
-    "tell" | "warn" =>
-      :tell(guest(words), named(words, secret_named) else fail Confusion.which_secret)
+    "tell" | "warn" => :tell(guest(words), secret(words))
     "knight" => :tell(guest(words), :knight)
     "close" | "shut" | "draw" if words.any(word => word is "curtain" | "curtains") =>
       :close_curtains
@@ -248,6 +253,20 @@ fn destination(words: [Text]) -> Command? {
 }
 
 fn guest(words: [Text]) -> Guest { named(words, guest_named) else fail Confusion.whom }
+
+// "love" is too common a word to count if a secret is named outright.
+fn secret(words: [Text]) -> Secret {
+  if named(words, secret_named) is some(first) { return first }
+  if words.has("love") { :letter } else { fail Confusion.which_secret }
+}
+
+// Drops the guests' names, along with any punctuation that stands beside them.
+fn without_guests(words: [Text]) -> List<Text> {
+  words
+    .chunks_by(word => bare(word).is_empty() or names_guest(bare(word)))
+    .filter(run => not run.any(word => names_guest(bare(word))))
+    .flat_map(run => copy run)
+}
 
 fn names_guest(word: Str) -> Bool {
   word is "the" | "best" | "flower" or guest_named(word) is not none

@@ -25,7 +25,7 @@ pub table item_named(word: Str) -> Item? {
 pub table secret_named(word: Str) -> Secret? {
   "knight" or "quest" => :knight
   "ring"              => :ring
-  "letter" or "love"  => :letter
+  "letter"            => :letter
   "rainbow"           => :rainbow
   else                => none
 }
