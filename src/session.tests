@@ -920,3 +920,37 @@ test "LOVE is the letter only if no other secret is named" {
   expect reply("{learn_everything}; terrace; tell odile about his love")
     .starts_with("3:03 You tell Odile what the Colonel writes")
 }
+
+const catch_the_dog = "take sausage; {three_errands}; terrace; wait 3:20; feed dog; "
+  + "tell pip knight; ballroom; give dog to odile"
+
+const hour_with_dog = "{catch_the_dog}; cellar; wait 4:00"
+
+test "a win is marked if Admiral is there and wasn't at the last one, or the other way around" {
+  ending = "Ines treasuring her rainbow."
+  closing = "The tower stands, and there is nobody"
+  first = "{learn_everything}; {perfect_hour}"
+  expect reply(first).contains("4:00 The gong. * The bride and groom come in.")
+  second = "{first}; reset; {hour_with_dog}"
+  expect reply(second).contains("{ending} * Admiral is here. Not so last time. {closing}")
+  expect reply("{second}; reset; {each(perfect_hour, "repeat 2 quietly")}")
+    .contains("{ending} * No sign this time of Admiral. {closing}")
+
+  same = reply("{second}; reset; {each("repeat", "repeat quietly")}")
+  expect same.contains("4:00 The gong. You run for the ballroom. Admiral is here. Again, the tower")
+  expect not same.contains("*")
+}
+
+test "a win and a fall aren't compared on Admiral" {
+  won = "{learn_everything}; {hour_with_dog}"
+  expect reply(won).contains("You run for the ballroom. Admiral is here. * The bride and groom")
+  expect reply(won).contains("(Last time: Admiral bolting with the table.)")
+  expect reply("{won}; reset; wait 3:59; wait 1")
+    == reply("{learn_everything}; {perfect_hour}; reset; wait 3:59; wait 1")
+}
+
+test "Admiral isn't announced again at four, if you've been in the ballroom with him" {
+  text = reply("{win}; {catch_the_dog}; wait 4:00")
+  expect text.contains("* Admiral turns up. Not so last time.")
+  expect text.cut_text("4:00 The gong.").1 is some(finale) and not finale.contains("Admiral")
+}
