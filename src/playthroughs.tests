@@ -127,7 +127,12 @@ fn differences(diary: [Entry], spot: Spot, sights: [Sight]) -> List<Sight> {
     })
   }
 
-  (last.sights + sights).filter(sight => last.sights.has(sight) != sights.has(sight))
+  // A fall is compared with a win only on how the story ends.
+  both = last.sights + sights
+  has_fall = both.any(sight => sight is :fall(_))
+  both.filter(sight => {
+    last.sights.has(sight) != sights.has(sight) and (sight.is_story() or not has_fall)
+  })
 }
 
 // All the differences but the lasting ones that the player has heard of during this stay.

@@ -336,6 +336,9 @@ fn Model.check_look(self, page: Page) {
       == (@hour.is_here(guest) and not is_hidden)
   }
 
+  // The others are always there at four, so only he could be seen and never told.
+  expect text.contains("admiral is here.") == @now().sights.has(:guest(:admiral))
+
   for prop in Prop.all {
     expect text.contains(flattened(prop_words(prop).full)) == @now().sights.has(:prop(prop))
   }
@@ -448,11 +451,18 @@ fn any_command(model: Model, edit rng: random.Rng) -> Command {
 const learn_everything =
   "garden; wait 3:06; terrace; wait 3:20; library; wait 3:42; garden; wait 4:00"
 
+const three_errands = "e; tell teddy ring; n; tell odile letter; w; tell ines rainbow"
+const win = "tell pip knight; {three_errands}; wait 4:00"
+
+const win_with_dog = "take sausage; {three_errands}; e; wait 3:20; feed dog; tell pip knight; w; "
+  + "give dog to odile; cellar; wait 4:00"
+
 const openings: List<Text> = [
   "wait 1",
   "wait 4:00",
   learn_everything,
-  "{learn_everything}; tell pip knight; e; tell teddy ring; n; tell odile letter; w; tell ines rainbow; wait 4:00",
+  "{learn_everything}; {win}",
+  "{learn_everything}; {win_with_dog}; reset; {win}",
   "{learn_everything}; tell pip knight; take towel; e; tell teddy ring; cellar; take ice; terrace; "
     + "wait 3:14; use ice; ballroom; wait 3:54; use towel; wait 4:00",
 ]

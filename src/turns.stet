@@ -123,6 +123,16 @@ pub fn take_turn(before: Hour, action: Action) -> Turn {
     }
   }
 
+  // If it stands, they also see all that's in the ballroom, but for the five who always are.
+  claim if succeeds and result.hour.minute == 60 and fall(result.hour) is none {
+    every sight: Sight {
+      if sight is :guest(_) | :prop(_) {
+        result.sights.has(sight)
+          == (sight is :guest(:admiral) | :prop(_) and is_in_view(sight, before, result.hour, []))
+      }
+    }
+  }
+
   deed = attempt(before, action)
   var hour = copy before
   if action is :go(room) { hour.room = room }
