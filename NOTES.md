@@ -23,6 +23,7 @@
 - An action takes one minute, and so does each room of a walk.
 - A secret has to be witnessed before it can be told, even if the player has guessed it. The same goes for taking the ring from the fountain.
 - The gong brings you to the ballroom at four, wherever you are. If several accidents are waiting, only the quickest is seen.
+- If the tower stands, Admiral and anything else that `look` lists come into view as in any other minute, but for the five guests. They're compared with the last time that you reached four only if it stood then too, and a difference that you've heard of in this stay isn't told again. A fall shows nothing but itself.
 - The hour is given up only by `reset`, `sleep`, `wake` or `wake up` alone on the line, and the game is left only by `quit` or `q` alone, or by the end of input. Capitals and sentence punctuation don't matter.
 - Any other line that begins with one of those words takes no time and changes nothing. `wake` and a guest is declined, whether or not they're here or asleep, and the rest are told to type RESET or QUIT.
 - A fall resets the hour by itself. If the tower stands, the game waits at four for `reset` or `quit`.
@@ -41,7 +42,7 @@
 - `quietly` may stand anywhere after `repeat`, `replay`, `r` or `redo`, even twice, or between `until` and `four`. The rest of the line is read as if it weren't there.
 - A quiet replay tells a difference, or a room, guest, prop, departure, event or outcome that you've never seen, at its own time and in the usual words. It leaves out the rest of that minute, unless you've never stood in that room at that minute. Then it tells just what a plain replay would, which may be nothing.
 - Before four, a minute that a quiet replay tells begins with its room's name, even ahead of an action, if you've just walked in or the last minute told was in another room. The first is compared with the room where the replay began.
-- A quiet replay that takes a step and ends before four prints what `look` would, before any reason for stopping or list of errands. One that reaches four tells the gong and the tower in its place, and skips a familiar action at 3:59 like any other.
+- A quiet replay that takes a step and ends before four prints what `look` would, before any reason for stopping or list of errands. One that reaches four tells the gong, the tower and whatever comes into view in its place, and skips a familiar action at 3:59 like any other.
 - "Last time" is the latest loop in which you stood in that room at that minute. An event is familiar if you've seen it in any loop.
 - A lasting difference, such as an absent guest, is told when it begins and whenever you walk in on it, and not every minute.
 - Your own action is compared with the latest loop in which you took it in that room at that minute, or if there's none, with your last try at any minute of any loop. One at 3:59 belongs to the room where you took it, wherever the gong then brings you. Using a thing and giving it are one action, but a `talk` or a `tell` is its own, even when it hands something over. Leaving an action undone isn't narrated, but its consequences are.

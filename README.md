@@ -86,8 +86,8 @@ There are four secrets, seven ways for the tower to fall, several ways to save i
 **The narrator.** These proofs end at the narrator's report on a minute. Putting that into words and printing it is only tested.
 - Each minute that you play yields the report on that minute, and a `repeat` or a `redo` yields one for each step, in order, just as if you'd typed them.
 - From 3:01 to 3:59, you see just the guests, scenes and props in your room, and any guest who has just left it. You don't see Admiral while he's under the table. Which scenes play, where each prop is, and what you see on waking are only tested.
-- At four, you see the tower fall or stand. What fells it, and how each guest's story ends, are only tested. The narrator doesn't see who's in the ballroom then, so a difference in that isn't reported.
-- The report has exactly what differs from your last view of that room at that minute. A lasting difference, such as an absent guest, is reported only once while you stay in the room, unless it ends and begins again.
+- At four, you see the tower fall or stand. If it stands, you also see Admiral and the props, just when they're in view in the ballroom. What fells it, and how each guest's story ends, are only tested. So is the presence of the five guests, who aren't reported.
+- The report has exactly what differs from your last view of that room at that minute. A lasting difference, such as an absent guest, is reported only once while you stay in the room, unless it ends and begins again. A win and a fall aren't compared on Admiral or the props.
 - It has all that has just come into view, and any secret that you've just learned. It counts an event as new exactly once.
 - It has the outcome of any action but a wait or a walk. An outcome counts as new exactly once, and is set beside the same action's last outcome just when the two differ. That's its last outcome in that room at that minute, or if it has none, its last anywhere. Which actions count as the same is only tested.
 - A report that's shortened for `quietly` keeps every difference, all that's seen, done or learned for the first time, and what becomes of the tower. Where you've never stood in that room at that minute, it keeps everything. Elsewhere it drops the other actions and sights, which are familiar.

@@ -149,6 +149,14 @@ spec fn last_view(memory: Memory, turn: Turn) -> List<Sight>? {
   memory.views.get(Spot { minute: turn.hour.minute, room: turn.hour.room })
 }
 
+// Whether one view has a sight that the other lacks. A fall shows nothing but itself, so it isn't
+// compared with a win on guests or props.
+spec fn is_only_in(view: [Sight], other: [Sight], sight: Sight) -> Bool {
+  view.has(sight)
+    and not other.has(sight)
+    and (sight is not :guest(_) | :prop(_) or view.has(:tower_stands) == other.has(:tower_stands))
+}
+
 // An action is taken in the room of the minute before, even if the gong then calls the caterer
 // away.
 spec fn occasion_of(stay: Stay, action: Action, turn: Turn) -> Occasion {
@@ -162,8 +170,8 @@ pub fn Narrator.witness(edit self, action: Action, turn: Turn) -> Report {
   claim if last_view(old @memory, turn) is some(last) {
     every sight: Sight {
       is_ongoing = sight is :guest(_) | :prop(_) and old @stay.room == turn.hour.room
-      is_gained = turn.sights.has(sight) and not last.has(sight)
-      is_missing = last.has(sight) and not turn.sights.has(sight)
+      is_gained = is_only_in(turn.sights, last, sight)
+      is_missing = is_only_in(last, turn.sights, sight)
       result.changes.gained.has(sight)
           == (is_gained and not (is_ongoing and (old @stay.changes.gained).has(sight)))
         and result.changes.missing.has(sight)
@@ -190,8 +198,8 @@ pub fn Narrator.witness(edit self, action: Action, turn: Turn) -> Report {
   claim every sight: Sight {
     is_in_view = turn.sights.has(sight)
     if last_view(old @memory, turn) is some(last) {
-      @stay.changes.gained.has(sight) == (is_in_view and not last.has(sight))
-        and @stay.changes.missing.has(sight) == (last.has(sight) and not is_in_view)
+      @stay.changes.gained.has(sight) == is_only_in(turn.sights, last, sight)
+        and @stay.changes.missing.has(sight) == is_only_in(last, turn.sights, sight)
     } else {
       is_ongoing = sight is :guest(_) | :prop(_) and old @stay.room == turn.hour.room
       @stay.changes.gained.has(sight)
@@ -278,7 +286,7 @@ pub fn Narrator.witness(edit self, action: Action, turn: Turn) -> Report {
   has_entered = @stay.room != spot.room
   if has_entered { @stay = Stay {} }
   changes = if @memory.views.get(spot) is some(last) {
-    Changes { gained: without(turn.sights, last), missing: without(last, turn.sights) }
+    Changes { gained: extras(turn.sights, last), missing: extras(last, turn.sights) }
   } else {
     @stay.changes.still_true(turn.sights)
   }
@@ -308,6 +316,12 @@ pub fn Narrator.witness(edit self, action: Action, turn: Turn) -> Report {
 
 fn without(sights: [Sight], others: [Sight]) -> List<Sight> {
   sights.filter(sight => not others.has(sight))
+}
+
+// What one view of a spot has, and another lacks. A win and a fall differ only in their events.
+fn extras(view: [Sight], other: [Sight]) -> List<Sight> {
+  ends_alike = view.has(:tower_stands) == other.has(:tower_stands)
+  view.filter(sight => not other.has(sight) and (ends_alike or not sight.is_lasting()))
 }
 
 // A lasting difference, such as an absent guest, is told when it begins and not every minute.

@@ -200,5 +200,7 @@ fn finale(hour: Hour) -> List<Sight> {
   if fall(hour) is some(cause) { return [:fall(cause)] }
   var sights: List<Sight> = [:tower_stands]
   for fate in fates(hour) { sights.push(:fate(fate)) }
-  sights
+
+  // Every guest but Admiral is always there.
+  sights + surroundings(hour).filter(sight => sight is :guest(:admiral) | :prop(_))
 }
