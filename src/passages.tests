@@ -1,12 +1,14 @@
 // A passage is the same in every hour that tells it, so it has to be true in all of them.
 import ./actions { Deed }
 import ./fairness { explore }
-import ./hour { Hour }
+import ./hour { Guest, Hour, Secret }
 import ./house { Room }
+import ./scenes { Scene }
 import ./story/deed_words { deed_words }
 import ./story/room_words { room_description }
 import ./story/sight_words { sight_words }
-import ./turns { Sight }
+import ./story/words { Words }
+import ./turns { Sight, Turn, take_turn }
 
 type Passage = story(Sight) | deed(Deed) | room(Room)
 
@@ -98,4 +100,61 @@ test "no sentence takes for granted something that differs among the hours that 
   }
 
   expect doubtful.filter(sentence => not true_either_way.any(part => sentence.contains(part))) == []
+}
+
+// What a passage may say of the guest that it's about.
+type Condition = asleep | unmoving | in_the_dark | wanting_light
+
+table implied_by(word: Str) -> Condition? {
+  "asleep" or "sleep" or "sleeps" or "dozes" or "nap" or "napping" or "snore" => :asleep
+  "stays" or "remains" or "budge" or "sits" or "settles" => :unmoving
+  "wonder" or "wondering" or "suspects" => :in_the_dark
+  "light"                               => :wanting_light
+  else                                  => none
+}
+
+// A passage is about the first guest that its phrase names.
+fn assertions(words: Words) -> List<(Guest, Condition)> {
+  named = words.phrase.lower_ascii().split_in(word_breaks).filter_map(word => Guest.from_name(word))
+  guest = named.first() else return []
+  "{words.phrase} {words.full}".lower_ascii()
+    .split_in(word_breaks)
+    .filter_map(word => { (guest, try implied_by(word)) })
+}
+
+fn Condition.holds(self, guest: Guest, before: Hour, turn: Turn) -> Bool {
+  match self {
+    :asleep => guest is :admiral  // Anyone else answers whenever they're spoken to.
+    :unmoving => not turn.sights.any(sight => sight is :leaving(who, _) and who == guest)
+    :in_the_dark => not may_have_been_told(guest, before)
+    :wanting_light => guest is not :ines or not before.is_ines_after_rainbow
+  }
+}
+
+// A secret that's told to no effect leaves no trace in the hour.
+fn may_have_been_told(guest: Guest, hour: Hour) -> Bool {
+  Secret.all.any(secret => {
+    told = take_turn(hour, :tell(guest, secret)) catch _ { return false }
+    told.hour == take_turn(hour, :wait).hour
+  })
+}
+
+test "what a passage or its phrase says of a guest holds in every hour that tells it" {
+  set_time_limit(120s)
+  of_deeds = Map.of(Deed.all, deed => (deed, assertions(deed_words(deed))))
+  of_scenes = Map.of(Scene.all, scene => (scene, assertions(sight_words(:scene(scene)))))
+  var untrue = List<(Guest, Condition)>()
+  explore(knows_everything: true, (previous, turn) => {
+    var said = List<(Guest, Condition)>()
+    if turn.deed is some(deed) { said.extend(of_deeds[deed]) }
+    for sight in turn.sights {
+      if sight is :scene(scene) { said.extend(of_scenes[scene]) }
+    }
+
+    for (guest, condition) in said {
+      if not condition.holds(guest, previous.hour, turn) { untrue.push_unique((guest, condition)) }
+    }
+  })
+
+  expect untrue == []
 }
