@@ -108,7 +108,7 @@ There are four secrets, seven ways for the tower to fall, several ways to save i
 - That without `quietly`, whatever comes into view is told in that minute, by its own sentence or by the event that put it there. A test tries every minute that can be played, against everything that could have been there last time.
 - How the rest of a line is read, including which secret a `tell` means, that punctuation around a name changes nothing, that nothing is mistaken for four o'clock, and that a `wait` or a `follow` with no time is read as a plain one. Tests follow each verb with up to three words from a short list.
 - That no first loop can save the tower, and that every scene and ending can be reached. A test searches every way that the hour can go.
-- That a passage is true in every hour that tells it, where it names a guest, the curtains, the magnum, the bucket or the ring. The same search finds the doubtful sentences, and src/passages.tests lists those that were read and kept.
+- That a passage is true in every hour that tells it, where it names a guest, the curtains, the magnum, the bucket or the ring. The same search finds the doubtful sentences, and src/passages.tests lists those that were read and kept. It also checks each scene, outcome and phrase that has a guest asleep, staying put, in the dark about a secret or wanting light, going by a short list of words for each.
 - The guests' routines, what each action changes, what `look` and the notebook print, and that the hints lead to the best ending.
 
 Indexes, arithmetic and `require` lines that the compiler couldn't prove safe are checked at run time. The proofs don't rule out a crash at one of those.

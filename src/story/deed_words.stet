@@ -39,10 +39,10 @@ pub table deed_words(deed: Deed) -> Words {
   )
 
   :tug_at_dog              => Words(
-    "Admiral declining to budge",
+    "Admiral declining to be pulled",
     """
-      You pull. Admiral's skin comes some of the way with you, but Admiral stays where he is. He
-      only works for food.
+      You pull. Admiral's skin comes some of the way with you, but the rest of him takes no notice.
+      He only works for food.
       """,
   )
 
@@ -81,8 +81,9 @@ pub table deed_words(deed: Deed) -> Words {
   :lose_curtain_war        => Words(
     "losing the curtains to Ines",
     """
-      You close the curtains. Ines opens them. You close them. Ines opens them. "Find me better
-      light," she says, "or find yourself a hobby."
+      You close the curtains. Ines, without looking up from her camera, puts out a hand and opens
+      them. You try again, and so does the hand. She doesn't even know that she's doing it, and you
+      will never win while she's in the room.
       """,
   )
 
@@ -251,8 +252,8 @@ pub table deed_words(deed: Deed) -> Words {
     "Odile on the Colonel's forecasts",
     """
       "I have been to nineteen weddings with that man," says Odile, of the Colonel, "and at each he
-      has told me the forecast and shut himself in the library. I often wonder what he does in
-      there."
+      has told me the forecast and shut himself in the library. It is not as though he
+      reads."
       """,
   )
 

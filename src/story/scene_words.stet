@@ -210,8 +210,8 @@ pub table scene_words(scene: Scene) -> Words {
     "Odile shutting the curtains",
     """
       Odile, who has had the sun in her eyes for four minutes, rises and shuts the curtains. She
-      looks around for objections. Nobody has ever had one, so she goes back to her chair and falls
-      asleep.
+      looks around for objections. Nobody has ever had one, so she goes back to her chair and rests
+      her eyes, missing nothing.
       """,
   )
 
