@@ -1,5 +1,9 @@
 # Notes
 
+## Open questions about the spec
+- Should a quiet replay name the room of an action that it tells at 4:00? Rooms are named only before four, as the owner asked. So an action at 3:59 that turns out differently is told ahead of the gong with no room, even if the last minute told was elsewhere.
+- Should a quiet `redo` tell a familiar action that it takes late, where you've stood at that minute but never taken it? Today it doesn't, since it's neither new nor different. It still becomes last time for that minute, so a later loop may recall an outcome that you read only at another minute.
+
 ## Rules that must always hold
 1. If I do the same things, I get the same hour, whatever I know and whichever loop it is.
 2. When I wake at three, everything is back where it was, and I've forgotten nothing.
@@ -16,7 +20,7 @@
 13. From 3:00, with nothing left out, `redo` takes the same steps and prints the same words as `repeat`.
 14. A quiet `repeat` or `redo` takes the same steps, and stops at the same minute, as that line without `quietly`. Every later line gets the same answer as if I'd left the word out.
 15. Repeating from 3:00 the loop that I've just lived marks nothing with `*`.
-16. No minute is told under another room's name.
+16. No minute is told under another room's name. At four, the gong stands for the ballroom's.
 17. Punctuation around a name never changes what a line does.
 
 ## Other rules that a player would notice

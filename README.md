@@ -102,7 +102,7 @@ There are four secrets, seven ways for the tower to fall, several ways to save i
 
 ## What's only tested
 
-- That the report reaches the printed page, in full or as a phrase and beside last time, for events and for your own actions. Random playthroughs check the words against a plain diary.
+- That the report reaches the printed page, in full or as a phrase and beside last time, for events and for your own actions. Random playthroughs check the words against a plain diary, and that repeating the loop just lived marks nothing with `*`.
 - What `repeat`, `redo`, `follow`, `wait`, `reset` and walks print, which loop `repeat` or `redo` picks, the way that `follow` takes, the news at which a plain `wait` or `follow` stops, and when `follow` says that its ten minutes are up. Random sittings, with loops that are given up early, check each whole reply against a plain model. The model shares the rules of a single minute and the story's text with the game.
 - What `quietly` tells and skips, and the view that it ends with. Random sittings check those against the model, and every later reply against a game that never hears the word.
 - That without `quietly`, whatever comes into view is told in that minute, by its own sentence or by the event that put it there. A test tries every minute that can be played, against everything that could have been there last time.

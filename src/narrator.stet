@@ -75,8 +75,8 @@ pub fn Report.abridged(self) -> Report? {
     }
   }
 
-  // A minute is skipped just when it's before four, and all of it is familiar and unchanged. At a
-  // new spot, nothing may have happened at all.
+  // A minute is skipped just when it's before four, and all of it is familiar and unchanged. A new
+  // spot is skipped only if nothing happened there.
   claim (result is none)
     == (@spot.minute < 60
       and @changes == Changes {}
