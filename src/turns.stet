@@ -197,6 +197,13 @@ fn view(before: Hour, hour: Hour, scenes: [Scene]) -> List<Sight> {
 }
 
 fn finale(hour: Hour) -> List<Sight> {
+  claim every sight: Sight {
+    if fall(hour) is none and sight is :guest(_) | :prop(_) {
+      result.has(sight)
+        == (sight is :guest(:admiral) | :prop(_) and is_in_view(sight, hour, hour, []))
+    }
+  }
+
   if fall(hour) is some(cause) { return [:fall(cause)] }
   var sights: List<Sight> = [:tower_stands]
   for fate in fates(hour) { sights.push(:fate(fate)) }
