@@ -1,6 +1,5 @@
 // A passage is the same in every hour that tells it, so it has to be true in all of them.
 import ./actions { Deed }
-import ./fairness { explore }
 import ./hour { Guest, Hour, Secret }
 import ./house { Room }
 import ./scenes { Scene }
@@ -8,6 +7,7 @@ import ./story/deed_words { deed_words }
 import ./story/room_words { room_description }
 import ./story/sight_words { sight_words }
 import ./story/words { Words }
+import ./testing/search { explore }
 import ./turns { Sight, Turn, take_turn }
 
 type Passage = story(Sight) | deed(Deed) | room(Room)

@@ -3,17 +3,7 @@ import ./actions { Action }
 import ./commands { Command, Confusion, parse }
 import ./hour { Guest, Item, Secret }
 import ./minutes { Minute, clock_time }
-
-// Every way to follow the verb with up to three of the words.
-pub fn lines_from(verb: Str, words: Str) -> List<Text> {
-  var lines: List<Text> = [verb]
-  for _ in 0..3 {
-    lines = lines.flat_map(line => words.words().map(word => "{line} {word}"))
-    lines.push(verb)
-  }
-
-  lines
-}
+import ./testing/inputs { lines_from }
 
 const words_of_time = "for until till to up the last loop hour minute minutes 4 four .4 3:20 4:00"
 

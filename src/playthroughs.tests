@@ -2,7 +2,6 @@
 // seen.
 import random
 import ./actions { Action, Deed }
-import ./fairness { every_action }
 import ./game { Game }
 import ./hour { Hour, Secret }
 import ./house { Room }
@@ -15,6 +14,8 @@ import ./story/room_words { room_description }
 import ./story/secret_words { secret_words }
 import ./story/sight_words { sight_words }
 import ./story/words { Words, listed }
+import ./testing/inputs { pick }
+import ./testing/search { every_action }
 import ./turns { Prop, Sight, Turn, opening_sights, take_turn }
 
 // A caterer who mostly does what they did last loop, so that loops often share a spot.
@@ -26,7 +27,7 @@ fn choose(game: Game, edit rng: random.Rng) -> Action {
   }
 
   possible = every_action().filter(action => game.refusal(action) is none)
-  possible[rng.below(possible.size)]
+  pick(possible, edit rng)
 }
 
 pub fn flattened(text: Str) -> Text { text.lower_ascii().words().list().join(" ") }
@@ -170,8 +171,7 @@ pub fn has_learned(diary: [Entry], secret: Secret) -> Bool {
   Scene.all.any(scene => scene.reveals == secret and has_seen(diary, :scene(scene)))
 }
 
-// Whether there's nothing to tell.
-pub fn is_quiet(diary: [Entry], now: Entry) -> Bool {
+pub fn has_nothing_to_tell(diary: [Entry], now: Entry) -> Bool {
   previous = minute_before(diary, now.spot) else return false
   now.deed is none
     and news(diary, now).is_empty()
@@ -179,7 +179,7 @@ pub fn is_quiet(diary: [Entry], now: Entry) -> Bool {
 }
 
 pub fn check_minute(diary: [Entry], now: Entry, text: Str) {
-  expect text.is_empty() == is_quiet(diary, now)
+  expect text.is_empty() == has_nothing_to_tell(diary, now)
   check_differences(diary, now, text)
   check_first_tellings(diary, now, text)
 

@@ -1,7 +1,7 @@
-import ./fairness { explore }
 import ./hour { Hour }
 import ./narrator { Narrator, Spot }
 import ./playthroughs { printed, tells }
+import ./testing/search { explore }
 import ./turns { Turn }
 
 // Shows the narrator one minute on the terrace in each loop, and returns the last loop's lines.
@@ -49,7 +49,7 @@ test "guests who act together share a sentence" {
     == ["3:01 * The Colonel and Ines turn up. Not so last time."]
 }
 
-test "a quiet minute passes in silence" { expect last_telling([[], []]).is_empty() }
+test "an uneventful minute passes in silence" { expect last_telling([[], []]).is_empty() }
 
 // Drops what the narrator can't see, so that turns which look alike are only tried once.
 fn as_seen(turn: Turn) -> Turn {

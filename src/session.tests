@@ -1,8 +1,8 @@
 import random
 import ./game { Step }
-import ./phrasings { lines_from }
 import ./story/deed_words { deed_words }
 import ./story/room_words { room_description }
+import ./testing/inputs { lines_from, pick }
 
 // Plays commands that are separated by semicolons, and returns the last reply on one line.
 fn reply(script: Str) -> Text {
@@ -259,17 +259,12 @@ test "any muddle of commands gets an answer that fits the screen" (seed: u64) {
   var rng = random.new(seed), session = Session()
   _ = session.begin()
   for _ in 0..200 {
-    var line = any_word(verbs, edit rng)
-    for _ in 0..rng.below(3) { line.add(" {any_word(objects, edit rng)}") }
+    var line: Text = pick(verbs.words().list(), edit rng)
+    for _ in 0..rng.below(3) { line.add(" {pick(objects.words().list(), edit rng)}") }
     lines = session.respond(line).lines
     expect lines.count(printed => not printed.is_empty()) >= 2
     expect lines.all(printed => printed.size <= 78)
   }
-}
-
-fn any_word(text: Str, edit rng: random.Rng) -> Text {
-  words = text.words().list()
-  words[rng.below(words.size)]
 }
 
 fn session_after(script: Str) -> Session {

@@ -4,7 +4,6 @@ import random
 import ./actions { Action, Refusal }
 import ./commands { Account, Command, Span }
 import ./endings { Fate }
-import ./fairness { every_action }
 import ./game { Step }
 import ./hour { Guest, Hour }
 import ./house { Direction, Room }
@@ -13,13 +12,15 @@ import ./minutes { Minute, clock_time, parse_time }
 import ./page { Page }
 import ./playthroughs {
   Entry, check_abridged_minute, check_minute, check_room_name, flattened, has_learned, has_seen,
-  is_quiet, is_same_action, next_entry, waking,
+  has_nothing_to_tell, is_same_action, next_entry, waking,
 }
 import ./session { Session }
 import ./story/frame
 import ./story/refusal_words { refusal_words }
 import ./story/room_words { prop_words }
 import ./story/step_words { action_words }
+import ./testing/inputs { pick }
+import ./testing/search { every_action }
 import ./turns { Prop, Turn, take_turn }
 
 data Model {
@@ -88,7 +89,7 @@ fn Model.wait(edit self, span: Span) {
   var has_news = false
   while @hour.minute < end and not (has_news and span is :until_news) {
     expect @act(:wait)
-    if not is_quiet(@past(), @now()) { has_news = true }
+    if not has_nothing_to_tell(@past(), @now()) { has_news = true }
   }
 
   if not has_news { @remarks.push("Time passes, and nothing else does.") }
@@ -397,8 +398,6 @@ table typed_span(span: Span) -> Text {
   :minutes(count) => "{count}"
   :until(end)     => "until {clock_time(end)}"
 }
-
-fn pick<T: Copy>(choices: [T], edit rng: random.Rng) -> T { choices[rng.below(choices.size)] }
 
 // Mostly a little way ahead, but sometimes past, or four o'clock.
 fn any_minute(now: Minute, edit rng: random.Rng) -> Minute {

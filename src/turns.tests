@@ -1,16 +1,17 @@
 import ./minutes { Minute }
 
-// Each errand's actions begin at its minute, and the caterer waits in between.
-data Errand { minute: Minute, actions: List<Action> }
+// Some actions in a row, and the minute at which they begin.
+data Stint { minute: Minute, actions: List<Action> }
 
-fn at(minute: Minute, take actions: List<Action>) -> Errand { Errand { minute, actions } }
+fn at(minute: Minute, take actions: List<Action>) -> Stint { Stint { minute, actions } }
 
-fn last_hour(errands: [Errand]) -> Hour {
+// How things stand at four, if the caterer waits between the stints.
+fn hour_at_four(stints: [Stint]) -> Hour {
   var hour = Hour {}
-  for errand in errands {
-    expect hour.minute <= errand.minute
-    while hour.minute < errand.minute { hour = take_turn(hour, :wait).hour }
-    for action in errand.actions { hour = take_turn(hour, action).hour }
+  for stint in stints {
+    expect hour.minute <= stint.minute
+    while hour.minute < stint.minute { hour = take_turn(hour, :wait).hour }
+    for action in stint.actions { hour = take_turn(hour, action).hour }
   }
 
   while not hour.is_over() { hour = take_turn(hour, :wait).hour }
@@ -24,11 +25,11 @@ const chill = at(10, [:go(:terrace), :use(:ice), :go(:ballroom)])
 const mop = at(54, [:use(:towel)])
 
 test "preventing each accident exposes the next" {
-  expect fall(last_hour([])) == :dog_bolts
-  expect fall(last_hour([knight])) == :cork
-  expect fall(last_hour([knight, fetch_ice, chill])) == :teddy
-  expect fall(last_hour([knight, fetch_ice, find_ring, chill])) == :puddle
-  expect fall(last_hour([knight, fetch_ice, find_ring, chill, mop])) is none
+  expect fall(hour_at_four([])) == :dog_bolts
+  expect fall(hour_at_four([knight])) == :cork
+  expect fall(hour_at_four([knight, fetch_ice, chill])) == :teddy
+  expect fall(hour_at_four([knight, fetch_ice, find_ring, chill])) == :puddle
+  expect fall(hour_at_four([knight, fetch_ice, find_ring, chill, mop])) is none
 }
 
 const wait_with_sausage = at(0, [:get(:sausage), :go(:ballroom)])
@@ -38,19 +39,19 @@ const lure = at(30, [:go(:kitchen), :use(:sausage), :go(:ballroom)])
 const hand_back = at(33, [:give(:dog, :odile)])
 
 test "catching the dog leads through other accidents" {
-  expect fall(last_hour([wait_with_sausage, lure])) == :dog_leaps
-  expect fall(last_hour([wait_with_sausage, lure, hand_back])) == :saber
-  expect fall(last_hour([wait_with_sausage, matchmake, lure, hand_back])) == :sun
-  expect fall(last_hour([wait_with_sausage, send_ines, matchmake, lure, hand_back])) is none
+  expect fall(hour_at_four([wait_with_sausage, lure])) == :dog_leaps
+  expect fall(hour_at_four([wait_with_sausage, lure, hand_back])) == :saber
+  expect fall(hour_at_four([wait_with_sausage, matchmake, lure, hand_back])) == :sun
+  expect fall(hour_at_four([wait_with_sausage, send_ines, matchmake, lure, hand_back])) is none
 }
 
 test "a dog who's caught too soon never finds the ring" {
   early_lure = at(19, [:go(:terrace), :use(:sausage), :go(:ballroom), :talk(:odile)])
-  expect fall(last_hour([wait_with_sausage, send_ines, matchmake, early_lure])) == :teddy
+  expect fall(hour_at_four([wait_with_sausage, send_ines, matchmake, early_lure])) == :teddy
 }
 
 test "all four secrets make everyone happy" {
-  hour = last_hour([
+  hour = hour_at_four([
     knight,
     at(1, [:go(:garden), :tell(:teddy, :ring), :go(:terrace), :tell(:odile, :letter)]),
     at(5, [:go(:ballroom), :tell(:ines, :rainbow)]),
@@ -66,8 +67,8 @@ test "only the caterer's own room is seen" {
   expect take_turn(Hour { minute: 4 }, :wait).sights == [:leaving(:pip, :ballroom)]
 }
 
-// No scene plays in this minute.
-fn hour_after(hour: Hour, action: Action) -> Hour {
+// Plays 3:55, when no scene does, with every item in hand.
+fn after_one_minute(hour: Hour, action: Action) -> Hour {
   take_turn(Hour { ..hour, minute: 55, carried: [true; 6] }, action).hour
 }
 
@@ -88,6 +89,6 @@ test "each remedy takes away the mark that it's for" {
     ),
   )
 
-  expect prop.place(hour_after(hour, :wait)) == hour.room
-  expect prop.place(hour_after(hour, remedy)) is none
+  expect prop.place(after_one_minute(hour, :wait)) == hour.room
+  expect prop.place(after_one_minute(hour, remedy)) is none
 }
