@@ -3,13 +3,9 @@ import ./game { Step }
 import ./story/deed_words { deed_words }
 import ./story/room_words { room_description }
 import ./testing/inputs { lines_from, pick }
-
-// Plays commands that are separated by semicolons, and returns the last reply on one line.
-fn reply(script: Str) -> Text {
-  var session = Session()
-  var page = session.begin()
-  for line in script.split(';') { page = session.respond(line) }
-  page.lines.join(" ").words().list().join(" ")
+import ./testing/scripts {
+  catch_the_dog, hour_with_dog, learn_everything, perfect_hour, reply, session_after, terrace_hour,
+  three_errands, two_sausages, view_after, woken_after_a_win,
 }
 
 test "the tower falls at four, and the caterer wakes at three" {
@@ -80,12 +76,6 @@ test "four minutes isn't taken for four o'clock" {
   expect reply(line) == "{Confusion.when.message} -- 3:00 in the kitchen, loop 1 --"
   expect reply(each("wait 4:00", "wait until four")).contains("4:00 The gong.")
 }
-
-const learn_everything =
-  "garden; wait 3:06; terrace; wait 3:20; library; wait 3:42; garden; wait 4:00"
-
-const perfect_hour =
-  "tell pip knight; e; tell teddy ring; n; tell odile letter; w; tell ines rainbow; wait 4:00"
 
 test "saving the tower ends the looping" {
   won = "{learn_everything}; {perfect_hour}"
@@ -265,13 +255,6 @@ test "any muddle of commands gets an answer that fits the screen" (seed: u64) {
     expect lines.count(printed => not printed.is_empty()) >= 2
     expect lines.all(printed => printed.size <= 78)
   }
-}
-
-fn session_after(script: Str) -> Session {
-  var session = Session()
-  _ = session.begin()
-  for line in script.split(';') { _ = session.respond(line) }
-  session
 }
 
 const other_verbs = """
@@ -524,9 +507,6 @@ test "one guest can be asked about another" {
   expect asked.starts_with("3:03") and asked.ends_with("-- 3:03 on the terrace, loop 1 --")
 }
 
-const three_errands =
-  "garden; tell teddy ring; terrace; tell odile letter; ballroom; tell ines rainbow"
-
 test "a redo catches up from a minute behind, where a repeat stops at once" {
   expect reply("redo")
     == "That isn't an hour that you've lived and left behind. -- 3:00 in the kitchen, loop 1 --"
@@ -563,8 +543,7 @@ test "a redo lists what it had no time for, and the next one carries on from the
 }
 
 test "a redo counts a use as a gift, and one sausage as only the first of two" {
-  first = "take sausage; go terrace; give sausage to dog; go kitchen; take sausage; reset"
-  text = reply("{first}; take sausage; go terrace; use sausage; redo")
+  text = reply("{two_sausages}; take sausage; go terrace; use sausage; redo")
   expect text.starts_with("You retrace loop 1. 3:05 The ballroom.")
   expect text.ends_with(
     "3:07 Again, pocketing a sausage. The Colonel leaves for the garden. "
@@ -608,10 +587,8 @@ test "a redo takes the old loop's last step, wherever the gong then took you" {
   }
 }
 
-const win = "{learn_everything}; tell pip knight; {three_errands}; wait 4:00; reset"
-
 test "an errand that's left out stays out until you wake" {
-  script = "{win}; redo without 3:00 until 3:10"
+  script = "{woken_after_a_win}; redo without 3:00 until 3:10"
   text = reply(script)
   expect text.starts_with("You retrace loop 2. 3:01 * Pip is still here.")
   expect text.contains("3:03 Again, warning Teddy")
@@ -627,7 +604,7 @@ test "an errand that's left out stays out until you wake" {
 }
 
 test "a redo doesn't search for a guest, and goes on if an errand only turns out differently" {
-  script = "{win}; wait until 3:05; redo"
+  script = "{woken_after_a_win}; wait until 3:05; redo"
   expect reply(script)
     == "The replay stops. At 3:00 in loop 2 you told Pip about the knight. Pip isn't here. "
       + "-- 3:05 in the kitchen, loop 3 --"
@@ -641,7 +618,7 @@ test "a redo doesn't search for a guest, and goes on if an errand only turns out
 
 test "a redo that's refused leaves nothing out" {
   advice = "Try REDO, REDO UNTIL 3:20, or REDO LOOP 2 WITHOUT 3:04."
-  var script = Text(win)
+  var script = Text(woken_after_a_win)
   for (line, refusal) in [
     ("3:00 and 3:01", "You ran no errand at 3:01 in loop 2. RECALL 2 lists what you did."),
     ("3:00 4:00 3:01", "You ran no errand at 4:00 in loop 2. RECALL 2 lists what you did."),
@@ -664,7 +641,7 @@ test "an errand is left out even by a redo that takes no step, and of its own lo
   expect reply(script) == ending and reply("{script}; redo") == ending
   expect reply("{script}; redo 1; i").starts_with("You have a tea towel.")
 
-  stopped = "{win}; wait until 3:05; redo without 3:02"
+  stopped = "{woken_after_a_win}; wait until 3:05; redo without 3:02"
   expect reply(stopped).starts_with("The replay stops.")
   expect reply("{stopped}; redo without 3:00").contains("3:08 Again, telling Odile")
 }
@@ -685,14 +662,6 @@ test "HELP explains REDO, and when to choose it" {
   expect reply("help").contains("redo until 3:20 Like REPEAT, for when you've changed something.")
   expect reply("help").contains("redo without 3:04 Leave out the errand")
 }
-
-const terrace_hour = "go terrace; wait until 4:00"
-
-const two_sausages =
-  "take sausage; go terrace; give sausage to dog; go kitchen; take sausage; reset"
-
-// What LOOK prints after the script, without the closing line.
-fn view_after(script: Str) -> Text { reply("{script}; look").cut_text(" -- ").0 }
 
 test "a quiet repeat skips to where you stand" {
   script = "{terrace_hour}; repeat until 3:19 quietly"
@@ -757,7 +726,7 @@ test "a quiet redo looks around before it lists what's left undone" {
 }
 
 test "a quiet redo can save the tower" {
-  expect reply("{win}; REDO QUIETLY.")
+  expect reply("{woken_after_a_win}; REDO QUIETLY.")
     == "You retrace loop 2. 4:00 The gong. Again, the tower standing, Sir Pip getting her due, the "
       + "old couple dancing and Ines treasuring her rainbow. "
       + "{frame.perfect_ending.replace("\n", " ")} {frame.the_end} "
@@ -795,7 +764,7 @@ test "a quiet replay still tells what differs, and a new consequence in full" {
 }
 
 test "a quiet replay still tells an action that turns out differently" {
-  text = reply("{win}; wait until 3:05; redo quietly until 3:15 without 3:00")
+  text = reply("{woken_after_a_win}; wait until 3:05; redo quietly until 3:15 without 3:00")
   fished_out = deed_words(:point_out_ring).full.replace("\n", " ")
   expect text.contains("3:07 The garden. * {fished_out} (Last time: warning Teddy about the ring.)")
   expect not text.contains("telling Odile")
@@ -916,11 +885,6 @@ test "LOVE is the letter only if no other secret is named" {
     .starts_with("3:03 You tell Odile what the Colonel writes")
 }
 
-const catch_the_dog = "take sausage; {three_errands}; terrace; wait 3:20; feed dog; "
-  + "tell pip knight; ballroom; give dog to odile"
-
-const hour_with_dog = "{catch_the_dog}; cellar; wait 4:00"
-
 test "a win is marked if Admiral is there and wasn't at the last one, or the other way around" {
   ending = "Ines treasuring her rainbow."
   closing = "The tower stands, and there is nobody"
@@ -945,7 +909,7 @@ test "a win and a fall aren't compared on Admiral" {
 }
 
 test "Admiral isn't announced again at four, if you've been in the ballroom with him" {
-  text = reply("{win}; {catch_the_dog}; wait 4:00")
+  text = reply("{woken_after_a_win}; {catch_the_dog}; wait 4:00")
   expect text.contains("* Admiral turns up. Not so last time.")
   expect text.cut_text("4:00 The gong.").1 is some(finale) and not finale.contains("Admiral")
 }

@@ -20,6 +20,7 @@ import ./story/refusal_words { refusal_words }
 import ./story/room_words { prop_words }
 import ./story/step_words { action_words }
 import ./testing/inputs { pick }
+import ./testing/scripts { hour_with_dog, learn_everything, perfect_hour }
 import ./testing/search { every_action }
 import ./turns { Prop, Turn, take_turn }
 
@@ -357,6 +358,10 @@ fn Sitting.new() -> Sitting {
 
 fn Sitting.enter(edit self, command: Command) { _ = @reply(command) }
 
+fn Sitting.play(edit self, script: Str) {
+  for line in script.split(';') { @enter(commands.parse(line)) }
+}
+
 fn Sitting.reply(edit self, command: Command) -> Page {
   start = @model.diary.size
   @model.obey(command)
@@ -447,21 +452,12 @@ fn any_command(model: Model, edit rng: random.Rng) -> Command {
 
 // Random play seldom stays in one room, learns every secret or saves the tower, so some sittings
 // begin with these.
-const learn_everything =
-  "garden; wait 3:06; terrace; wait 3:20; library; wait 3:42; garden; wait 4:00"
-
-const three_errands = "e; tell teddy ring; n; tell odile letter; w; tell ines rainbow"
-const win = "tell pip knight; {three_errands}; wait 4:00"
-
-const win_with_dog = "take sausage; {three_errands}; e; wait 3:20; feed dog; tell pip knight; w; "
-  + "give dog to odile; cellar; wait 4:00"
-
 const openings: List<Text> = [
   "wait 1",
   "wait 4:00",
   learn_everything,
-  "{learn_everything}; {win}",
-  "{learn_everything}; {win_with_dog}; reset; {win}",
+  "{learn_everything}; {perfect_hour}",
+  "{learn_everything}; {hour_with_dog}; reset; {perfect_hour}",
   "{learn_everything}; tell pip knight; take towel; e; tell teddy ring; cellar; take ice; terrace; "
     + "wait 3:14; use ice; ballroom; wait 3:54; use towel; wait 4:00",
 ]
@@ -471,14 +467,14 @@ test "an event that's missing in two minutes running is recalled in both" {
   var sitting = Sitting()
   script =
     "terrace; wait 3:20; reset; wait 1; tell pip knight; reset; tell pip knight; reset; wait 2"
-  for line in script.split(';') { sitting.enter(commands.parse(line)) }
+  sitting.play(script)
   last_two = sitting.model.diary.last_items(2)
   expect last_two.all(entry => entry.differences.has(:leaving(:pip, :ballroom)))
 }
 
 test "every reply is what a plain model of the game expects" (seed: u64) {
   var rng = random.new(seed), sitting = Sitting()
-  for line in pick(openings, edit rng).split(';') { sitting.enter(commands.parse(line)) }
+  sitting.play(pick(openings, edit rng))
   for _ in 0..120 { sitting.enter(any_command(sitting.model, edit rng)) }
 }
 
@@ -492,7 +488,7 @@ fn with_account(command: Command, account: Account) -> Command {
 
 test "a quiet replay prints what the model expects, and changes no later answer" (seed: u64) {
   var rng = random.new(seed), sitting = Sitting()
-  for line in pick(openings, edit rng).split(';') { sitting.enter(commands.parse(line)) }
+  sitting.play(pick(openings, edit rng))
 
   // This one never hears the word.
   var twin = copy sitting.session
@@ -511,7 +507,7 @@ test "a quiet replay prints what the model expects, and changes no later answer"
 // Random commands seldom replay an hour that roams, with a change that shows in several rooms.
 test "an hour that's changed and redone quietly prints what the model expects" (seed: u64) {
   var rng = random.new(seed), sitting = Sitting()
-  for line in learn_everything.split(';') { sitting.enter(commands.parse(line)) }
+  sitting.play(learn_everything)
   while sitting.model.hour.minute < 50 {
     sitting.meddle(edit rng)
     sitting.enter(:walk(pick(Room.all, edit rng)))
@@ -533,7 +529,7 @@ fn Sitting.meddle(edit self, edit rng: random.Rng) {
 
 test "from three o'clock, REDO prints the very lines that REPEAT does" (seed: u64) {
   var rng = random.new(seed), sitting = Sitting()
-  for line in pick(openings, edit rng).split(';') { sitting.enter(commands.parse(line)) }
+  sitting.play(pick(openings, edit rng))
   for _ in 0..30 { sitting.enter(any_command(sitting.model, edit rng)) }
   sitting.enter(:reset)
 
