@@ -1,6 +1,6 @@
 import ./hour { Hour }
 import ./narrator { Narrator, Spot }
-import ./playthroughs { printed, tells }
+import ./testing/diary { printed, tells }
 import ./testing/search { explore }
 import ./turns { Turn }
 

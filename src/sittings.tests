@@ -10,15 +10,15 @@ import ./house { Direction, Room }
 import ./looking { look_around }
 import ./minutes { Minute, clock_time, parse_time }
 import ./page { Page }
-import ./playthroughs {
-  Entry, check_abridged_minute, check_minute, check_room_name, flattened, has_learned, has_seen,
-  has_nothing_to_tell, is_same_action, next_entry, waking,
-}
 import ./session { Session }
 import ./story/frame
 import ./story/refusal_words { refusal_words }
 import ./story/room_words { prop_words }
 import ./story/step_words { action_words }
+import ./testing/diary {
+  Entry, check_abridged_minute, check_minute, check_room_name, flattened, has_learned, has_seen,
+  has_nothing_to_tell, is_same_action, next_entry, waking,
+}
 import ./testing/inputs { pick }
 import ./testing/scripts { hour_with_dog, learn_everything, perfect_hour }
 import ./testing/search { every_action }
