@@ -24,7 +24,11 @@ import ./turns { step_after }
 // guest doesn't swallow the loop.
 const patience = 10
 
-pub type Session { game: Game, page: Page = Page {}, pub readonly has_quit: Bool = false }
+pub type Session {
+  pub readonly game: Game,
+  page: Page = Page {},
+  pub readonly has_quit: Bool = false,
+}
 
 // A command that makes no sense just now.
 data Objection { message: Text }

@@ -1,8 +1,9 @@
+// A sitting as a whole. The tests of each command's replies are in playing/.
 import random
 import ./game { Step }
 import ./story/deed_words { deed_words }
 import ./story/room_words { room_description }
-import ./testing/inputs { lines_from, pick }
+import ./testing/inputs { pick }
 import ./testing/scripts {
   catch_the_dog, hour_with_dog, learn_everything, perfect_hour, reply, session_after, terrace_hour,
   three_errands, two_sausages, view_after, woken_after_a_win,
@@ -31,50 +32,6 @@ test "a new fall is told beside the last one" {
 test "what can't be done takes no time" {
   line = each("dance", "talk teddy", "tell pip knight", "s", "kitchen", "wait 3:00", "reset")
   expect reply(line).ends_with(". -- 3:00 in the kitchen, loop 1 --")
-}
-
-test "a plain wait stops at news, or after ten minutes" {
-  expect reply("wait").ends_with("-- 3:02 in the kitchen, loop 1 --")
-  expect reply("cellar; wait until 3:10; wait")
-    == "Time passes, and nothing else does. -- 3:20 in the cellar, loop 1 --"
-}
-
-test "a walk doesn't carry on into the next loop" {
-  expect reply("wait 59; terrace").ends_with("-- 3:00 in the kitchen, loop 2 --")
-}
-
-test "waking a guest is declined, whether or not they're here or asleep" {
-  var script = "north; wait until 3:46"
-  for line in ["wake admiral", "wake up the dog", "wake odile", "Wake Teddy up!", "wake ines"] {
-    script.add("; {line}")
-    expect reply(script)
-      == "It's a rule of the trade that a caterer never wakes a guest. "
-        + "-- 3:46 in the ballroom, loop 1 --"
-  }
-}
-
-test "giving up the hour takes a line of its own" {
-  var script = "wait 5"
-  for line in ["sleep until 3:20", "reset the table"] {
-    script.add("; {line}")
-    expect reply(script).contains("RESET")
-    expect reply(script).ends_with("-- 3:05 in the kitchen, loop 1 --")
-  }
-
-  expect reply("{script}; Wake up!").ends_with("-- 3:00 in the kitchen, loop 2 --")
-}
-
-test "leaving the game takes a line of its own" {
-  expect reply("quit stalling").contains("QUIT")
-  expect reply("quit stalling").ends_with("-- 3:00 in the kitchen, loop 1 --")
-  expect reply("quit stalling; look").starts_with("The kitchen. Every pan")
-  expect reply("quit stalling; look; Quit.") == "You hang up your apron."
-}
-
-test "four minutes isn't taken for four o'clock" {
-  line = each("wait four minutes", "follow pip for four minutes")
-  expect reply(line) == "{Confusion.when.message} -- 3:00 in the kitchen, loop 1 --"
-  expect reply(each("wait 4:00", "wait until four")).contains("4:00 The gong.")
 }
 
 test "saving the tower ends the looping" {
@@ -110,19 +67,6 @@ test "only what has been lived can be repeated" {
   line = each("repeat 0", "repeat 2", "repeat -9223372036854775808", "repeat", "repeat 3:01")
   expect reply("wait 3; reset; wait 5; {line}").ends_with(". -- 3:05 in the kitchen, loop 2 --")
   expect reply("repeat").starts_with("That isn't an hour")
-}
-
-test "following a guest stops at each new event, and passes over familiar ones" {
-  expect reply("follow pip; follow pip").ends_with("-- 3:08 in the ballroom, loop 1 --")
-
-  // This news comes in the second follow's tenth minute, so it's the news that stops it.
-  expect reply("follow pip until 3:15; reset; follow pip; follow pip")
-    .ends_with("[A secret: Pip is a KNIGHT in need of a quest.] -- 3:20 on the terrace, loop 2 --")
-}
-
-test "a guest can be followed only from where they are, or have just left" {
-  expect reply("wait 5; follow pip").ends_with("-- 3:08 in the ballroom, loop 1 --")
-  expect reply("wait 6; follow pip") == "Pip isn't here. -- 3:06 in the kitchen, loop 1 --"
 }
 
 test "looking shows the present, and takes no time" {
@@ -257,107 +201,6 @@ test "any muddle of commands gets an answer that fits the screen" (seed: u64) {
   }
 }
 
-const other_verbs = """
-  go walk run enter wait z follow f repeat replay r look l examine x search inventory i map notes
-  secrets timeline recall hint think help take get pick grab catch move untie free push kick break
-  smash open use put tie mop wipe ice chill feed give show return talk ask speak pet tell warn
-  knight close shut draw redo north garden don't
-  """
-
-test "the hour and the game are given up by just the lines that ask for that" {
-  before = session_after(each("wait 5", "{learn_everything}; {perfect_hour}"))
-  verb = each("reset", "sleep", "wake", "quit", "q")
-  for line in lines_from(verb, "up the dog until 3:20 reset quit 🐶") {
-    for typed in [
-      line,
-      "\"{line.upper_ascii()}!\"",
-      " {line.replace(" ", ", ")} ...",
-      "{line} ;…",
-      "… “{line}”;",
-    ] {
-      var session = copy before
-      text = session.respond(typed).lines.join(" ")
-      if line is "reset" | "sleep" | "wake" | "wake up" {
-        expect session.game.loop_number() == before.game.loop_number() + 1
-      } else {
-        expect session.game == before.game
-        expect text.contains(match verb {
-          "quit" | "q" => if line == verb { "You hang up your apron." } else { "QUIT" }
-          "wake" if line.contains("dog") => "never wakes a guest"
-          else => "RESET"
-        })
-      }
-
-      expect session.has_quit == (line is "quit" | "q")
-    }
-  }
-}
-
-test "no other verb costs the game, or the hour unless it asks for four o'clock" {
-  before = session_after("wait 5")
-  verb = each(other_verbs.words().list())
-  for line in lines_from(verb, "up pip until 3:20 reset quit 4 four minute minutes") {
-    var session = copy before
-    _ = session.respond(line)
-    asks_for_four = verb is "wait" | "z" | "follow" | "f" and line.contains("until four")
-    expect session.game.loop_number() == 1 or asks_for_four
-    expect not session.has_quit
-  }
-}
-
-test "a loop's number in words isn't taken for four o'clock" {
-  line = each("repeat loop four", "replay hour four", "repeat loop five")
-  expect reply("wait 60; wait 5; {line}")
-    == "{Confusion.which_hour.message} -- 3:05 in the kitchen, loop 2 --"
-  expect reply("wait 60; {each("repeat 4:00", "repeat 1 till four", "repeat the hour up to four")}")
-    .contains("4:00 The gong.")
-}
-
-// The test of every verb is played in the first loop, when there's nothing to repeat.
-test "no replay costs the hour if it names another time, a length of time or loop four" {
-  before = session_after("wait 60; wait 5")
-  verb = each("repeat", "replay", "r", "redo")
-  for line in lines_from(verb, "up loop 1 2 four until 3:02 3:20 3:60 minutes") {
-    var session = copy before
-    _ = session.respond(line)
-    if line.contains("3:") or line.contains("minutes") or line.contains("loop four") {
-      expect session.game.loop_number() == 2 and session.game.hour.minute is 5 | 20
-    }
-  }
-}
-
-test "a length of time isn't taken for a longer one" {
-  line = each(
-    "follow pip for four",
-    "wait for four",
-    "wait 4:00 minutes",
-    "wait 3.50 minutes",
-    "wait .5",
-    "follow pip for minute",
-  )
-
-  expect reply("follow pip until 4:00; {line}")
-    == "{Confusion.when.message} -- 3:00 in the kitchen, loop 2 --"
-}
-
-test "a count isn't taken for four o'clock, or for a loop's number" {
-  line = each("repeat the last four", "repeat four hour", "repeat the last 1")
-  expect reply("wait 60; {line}")
-    == "{Confusion.which_hour.message} -- 3:00 in the kitchen, loop 2 --"
-}
-
-test "recall doesn't answer with another loop than the one asked for" {
-  line = each("recall one", "recall loop one", "recall the first loop", "recall #1")
-  expect reply("wait 1; reset; wait 2; reset; {line}")
-    == "Try RECALL, or RECALL LOOP 2. -- 3:00 in the kitchen, loop 3 --"
-}
-
-test "punctuation doesn't hide a reset or a quit" {
-  line = each("“Reset”", "(sleep)", "... wake up")
-  expect reply("wait 5; {line}").ends_with("-- 3:00 in the kitchen, loop 2 --")
-  expect reply("quit…") == "You hang up your apron."
-}
-
 test "the ballroom is described once, even if it's the gong that first brings you there" {
   text = reply("wait 60") + reply("wait 60; north") + reply("wait 60; north; wait 60")
   expect text.count("On a spindly table") == 1
@@ -394,55 +237,6 @@ test "a gift is set beside last time, whether it's typed as USE or as GIVE" {
 
 test "the guests are still there to look at, once the tower has stood" {
   expect reply("{learn_everything}; {perfect_hour}; look").contains("Odile is here.")
-}
-
-test "a plain follow stops after ten minutes, and says so unless it's four" {
-  first = "follow pip until 4:00; follow pip"
-  expect reply(first)
-    == "You keep close to Pip. 3:02 Again, Pip trying on your colander. "
-      + "3:05 The ballroom. Pip and Ines are here. 3:08 Again, Ines shooing Pip. "
-      + "Ten minutes have gone by. -- 3:10 in the ballroom, loop 2 --"
-
-  timed = reply("{first}; follow pip until 3:52")
-  expect timed.ends_with("-- 3:52 in the library, loop 2 --") and not timed.contains("Ten minutes")
-
-  last = reply("{first}; follow pip until {each("3:50", "3:52")}; follow pip")
-  expect last.ends_with("-- 3:00 in the kitchen, loop 3 --") and not last.contains("Ten minutes")
-}
-
-test "a follow that stops at news or at its own time has no word of ten minutes" {
-  news = reply("follow pip")
-  expect news.contains("colander") and not news.contains("Again")
-  expect news.ends_with("-- 3:02 in the kitchen, loop 1 --") and not news.contains("Ten minutes")
-
-  timed = reply("follow pip until 4:00; follow pip {each("10", "until 3:10")}")
-  expect timed.ends_with("Again, Ines shooing Pip. -- 3:10 in the ballroom, loop 2 --")
-}
-
-test "HELP gives the limit of a plain follow" {
-  expect reply("help")
-    .contains("follow GUEST Until you see something new, for ten minutes at most.")
-}
-
-test "FOUR is a time only straight after UNTIL, TILL or TO" {
-  advice = "Give a time from 3:00 to 4:00, such as 3:20, or from 1 to 60 minutes."
-  line = each(
-    "wait four",
-    "follow pip four",
-    "follow four",
-    "follow until pip four",
-    "follow pip until the four",
-  )
-
-  expect reply(line) == "{advice} -- 3:00 in the kitchen, loop 1 --"
-  expect reply("{line}; wait until four").ends_with("-- 3:00 in the kitchen, loop 2 --")
-}
-
-test "FOUR ends a replay only straight after UNTIL, TILL or TO" {
-  advice = "Try REPEAT, REPEAT UNTIL 3:20, or REPEAT LOOP 2 UNTIL 3:20."
-  script = "wait until four; {each("repeat four", "repeat 1 four", "repeat loop 1 four")}"
-  expect reply(script) == "{advice} -- 3:00 in the kitchen, loop 2 --"
-  expect reply("{script}; repeat until four").ends_with("-- 3:00 in the kitchen, loop 3 --")
 }
 
 test "a sausage that's meant for someone else isn't fed to Admiral" {
