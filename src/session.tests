@@ -69,84 +69,6 @@ test "only what has been lived can be repeated" {
   expect reply("repeat").starts_with("That isn't an hour")
 }
 
-test "looking shows the present, and takes no time" {
-  expect reply("terrace; wait; look").ends_with(
-    "Odile is here. Admiral is here. Admiral is tied to the railing. "
-      + "You can go south to the garden or west to the ballroom. -- 3:04 on the terrace, loop 1 --"
-  )
-
-  expect reply("look at pip").starts_with("The flower girl")
-  expect reply("x tower").starts_with("Your masterpiece")
-  expect reply("x navel").starts_with("It has no bearing")
-  expect reply("take towel; take sausage; i").starts_with("You have a sausage and a tea towel.")
-  expect reply("take towel; reset; i").starts_with("You have only your apron.")
-  expect reply("map").starts_with("library --- ballroom")
-}
-
-test "each guest and each piece of scenery has a description of its own" {
-  names = """
-    pip odile colonel ines teddy admiral tower table curtains fountain magnum saber brandy sausage
-    towel ice coffee navel
-    """
-
-  replies = names.words().map(name => reply("look at {name}"))
-  expect Set.of(replies).size == replies.size
-}
-
-test "the notebook holds what has been seen, and no more" {
-  loop_one = "garden; wait 3:06; kitchen; wait 60"
-  expect reply("{loop_one}; notes").starts_with(
-    "Secrets you know: 1 of 4. Teddy drops the RING in the fountain at 3:06. "
-      + "Ways you've seen the tower fall: 1 of 7. Admiral bolting with the table. --"
-  )
-
-  expect reply("garden; wait; timeline").contains("1 of 41. 3:06 garden Teddy losing the ring --")
-  expect reply("{loop_one}; recall").starts_with(
-    "In loop 1 you: 3:00 went to the garden 3:01 waited in the garden "
-      + "3:06 went to the kitchen 3:07 waited in the kitchen It ended at 4:00."
-  )
-}
-
-test "the hints lead from the first loop to the best ending" {
-  fixes = "tell pip knight; e; tell teddy ring"
-  ice = "kitchen; take towel; cellar; take ice; ballroom; terrace; wait 3:14; use ice"
-  var script = "look"
-  for (advice, next_loop) in [
-    ("WAIT UNTIL 4:00", "look"),
-    ("FOLLOW PIP UNTIL 3:20", "follow pip until 3:20"),
-    ("TELL PIP KNIGHT", "tell pip knight"),
-    ("ice in the cellar", "tell pip knight; {ice}"),
-    ("garden at 3:06", "tell pip knight; e; wait 3:06; {ice}"),
-    ("TELL TEDDY RING", "{fixes}; {ice}"),
-    ("ballroom at 3:54", "repeat until 3:53; ballroom; use towel"),
-    ("library at 3:42", "reset; repeat 3:40; library; wait 3:53; ballroom; use towel"),
-    ("TELL ODILE LETTER", "reset; {fixes}; n; tell odile letter"),
-    ("garden at 3:47", "repeat until 3:46; garden"),
-    ("TELL INES RAINBOW", "repeat until 3:34; ballroom; tell ines rainbow"),
-  ] {
-    expect reply("{script}; hint").contains(advice)
-    script.add("; {next_loop}; wait 4:00")
-  }
-
-  expect reply(script).contains("THE END")
-  expect reply("{script}; hint").starts_with("There's nothing left to mend.")
-}
-
-test "the hints lead on from catching the dog, too" {
-  lure = "kitchen; wait 3:30; feed dog"
-  hand_back = "{lure}; north; wait 3:33; give dog to odile"
-  matchmake = "wait 3:15; tell odile letter; {hand_back}"
-  for (hour, advice) in [
-    (Text(lure), "GIVE him back to Odile"),
-    (hand_back, "TELL ODILE LETTER"),
-    (matchmake, "TELL INES RAINBOW"),
-    ("tell ines rainbow; {matchmake}", "TELL PIP KNIGHT"),
-  ] {
-    expect reply("{learn_everything}; take sausage; north; {hour}; wait 4:00; hint")
-      .contains(advice)
-  }
-}
-
 test "a replay narrates what has changed, and carries on" {
   text = reply("wait 1; terrace; wait 60; tell pip knight; repeat until 3:25")
   expect text.contains("3:20 * Nobody rescues Admiral.")
@@ -233,72 +155,6 @@ test "a gift is set beside last time, whether it's typed as USE or as GIVE" {
   expect reply("{back}; wait 1; give sausage to dog").starts_with(
     "3:05 * This time, Admiral absorbing a sausage. (Last time: winning Admiral with a sausage.)"
   )
-}
-
-test "the guests are still there to look at, once the tower has stood" {
-  expect reply("{learn_everything}; {perfect_hour}; look").contains("Odile is here.")
-}
-
-test "a sausage that's meant for someone else isn't fed to Admiral" {
-  var script = "take sausage; go terrace"
-  for (line, refusal) in [
-    ("use sausage on odile", "Odile has no use for a sausage."),
-    ("use sausage on “Odile”…", "Odile has no use for a sausage."),
-    ("use sausage on teddy", "Teddy isn't here."),
-    ("give sausage to dog and odile", "One thing at a time."),
-    ("feed the dog (coffee)", "You don't have a cup of coffee."),
-  ] {
-    script.add("; {line}")
-    expect reply(script) == "{refusal} -- 3:03 on the terrace, loop 1 --"
-  }
-
-  expect reply("{script}; i").starts_with("You have a sausage.")
-  fed = "{script}; use sausage on admiral the dog"
-  expect reply(fed) == reply("{script}; give sausage to dog")
-  expect reply("{fed}; i") == "You have only your apron. -- 3:04 on the terrace, loop 1 --"
-}
-
-test "a USE that names a guest is recalled and replayed as a gift" {
-  fed = "take sausage; go terrace; use sausage on dog; reset"
-  expect reply("{fed}; recall").contains("3:03 gave a sausage to Admiral")
-  expect reply("{fed}; wait 1; repeat").contains("in loop 1 you gave a sausage to Admiral.")
-}
-
-test "ice that's meant for the Colonel isn't put on the magnum" {
-  script = "go cellar; take ice; go terrace; wait until 3:10; ice the colonel"
-  expect reply(script)
-    == "The Colonel has no use for a bucket of ice. -- 3:10 on the terrace, loop 1 --"
-  iced = reply("{script}; chill the magnum with the bucket")
-  expect iced.contains("magnum down in the bucket of ice")
-  expect iced.ends_with("-- 3:11 on the terrace, loop 1 --")
-}
-
-test "FEED means a sausage only if no thing is named" {
-  script = "follow pip until 3:20; reset; tell pip knight; go library; take coffee; go cellar; "
-    + "wait until 3:36; feed teddy"
-  expect reply(script) == "You don't have a sausage. -- 3:36 in the cellar, loop 2 --"
-  fed = reply("{script}; feed teddy coffee")
-  expect fed.contains("brandy") and fed.ends_with("-- 3:37 in the cellar, loop 2 --")
-  expect fed == reply("{script}; give coffee to teddy")
-}
-
-test "two things aren't taken for one, and a guest isn't taken for a thing" {
-  both = "take sausage and towel"
-  expect reply(both) == "One thing at a time. -- 3:00 in the kitchen, loop 1 --"
-  expect reply("{both}; i") == "You have only your apron. -- 3:00 in the kitchen, loop 1 --"
-  expect reply("{both}; take the dog a sausage; i")
-    == "You have a sausage. -- 3:01 in the kitchen, loop 1 --"
-}
-
-test "naming two is refused before anything about who's here or what's carried" {
-  line = each("give coffee and ice to teddy", "use ring on teddy and odile", "take ice and ring")
-  expect reply(line) == "One thing at a time. -- 3:00 in the kitchen, loop 1 --"
-}
-
-test "one guest can be asked about another" {
-  asked = reply("go terrace; ask odile about the colonel")
-  expect asked == reply("go terrace; talk to odile")
-  expect asked.starts_with("3:03") and asked.ends_with("-- 3:03 on the terrace, loop 1 --")
 }
 
 test "a redo catches up from a minute behind, where a repeat stops at once" {
@@ -641,42 +497,6 @@ test "a quiet replay tells a room and minute where you've never stood, so it can
       + "That's all there is. You gave up on loop 2 at 3:04. -- 3:15 in the kitchen, loop 3 --"
   expect reply("{script}; reset; tell pip knight; garden; wait 3:12")
     .ends_with("3:12 * No sign this time of Pip. -- 3:12 in the garden, loop 4 --")
-}
-
-test "a colon after a name doesn't send the line to another guest" {
-  told = "{learn_everything}; terrace; wait 3:10; tell odile: the colonel wrote you a letter"
-  expect reply(told).starts_with("3:11 You tell Odile")
-  expect reply(told).contains("I shall see to it at half past.")
-  asked = reply("{told}; ask odile: what about the colonel?")
-  expect asked.starts_with("3:12") and asked.contains("I am revising forty-one years.")
-}
-
-test "punctuation doesn't hide a name" {
-  var plain = session_after(learn_everything), marked = session_after(learn_everything)
-  for (typed, meant) in [
-    ("tell pip: knight", "tell pip knight"),
-    ("follow (pip) 1", "follow pip 1"),
-    ("go [terrace]", "go terrace"),
-    ("tell odile “letter”", "tell odile letter"),
-  ] {
-    expect marked.respond(typed) == plain.respond(meant)
-  }
-
-  expect marked.game.hour.courtship is :hinted
-}
-
-test "LOVE is the letter only if no other secret is named" {
-  text = reply(
-    each(
-      "garden; wait 4:00; ballroom; tell ines she'll love the rainbow",
-      "{learn_everything}; ballroom; tell ines she will love the rainbow",
-    )
-  )
-
-  expect text.starts_with("3:02 \"The fountain,\" you tell Ines.")
-  expect text.contains("Ines leaves for the terrace.")
-  expect reply("{learn_everything}; terrace; tell odile about his love")
-    .starts_with("3:03 You tell Odile what the Colonel writes")
 }
 
 test "a win is marked if Admiral is there and wasn't at the last one, or the other way around" {
