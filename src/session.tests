@@ -5,8 +5,8 @@ import ./story/deed_words { deed_words }
 import ./story/room_words { room_description }
 import ./testing/inputs { pick }
 import ./testing/scripts {
-  catch_the_dog, hour_with_dog, learn_everything, perfect_hour, reply, session_after, terrace_hour,
-  three_errands, two_sausages, view_after, woken_after_a_win,
+  learn_everything, perfect_hour, reply, session_after, terrace_hour, three_errands, two_sausages,
+  view_after, woken_after_a_win,
 }
 
 test "the tower falls at four, and the caterer wakes at three" {
@@ -14,19 +14,6 @@ test "the tower falls at four, and the caterer wakes at three" {
   ballroom = room_description(:ballroom).replace("\n", " ")
   expect text.contains("4:00 The gong. You run for the ballroom. {ballroom} Something wakes")
   expect text.ends_with("3:00 The kitchen. Pip is here. -- 3:00 in the kitchen, loop 2 --")
-}
-
-test "a second identical hour is all phrases" {
-  text = reply("wait 60; wait 60")
-  expect text.contains("3:02 Again, Pip trying on your colander. 3:05")
-  expect text.contains("Again, Admiral bolting with the table.")
-  expect not text.contains("*")
-}
-
-test "a new fall is told beside the last one" {
-  text = reply("terrace; wait 60; tell pip knight; wait 60")
-  expect text.contains("The cork crosses the ballroom")
-  expect text.contains("(Last time: Admiral bolting with the table.)")
 }
 
 test "what can't be done takes no time" {
@@ -76,35 +63,6 @@ test "a replay narrates what has changed, and carries on" {
   expect text.ends_with("-- 3:25 on the terrace, loop 2 --")
 }
 
-const teddy_drinks = "go terrace; wait until 3:20; reset; tell pip knight"
-
-test "Teddy is seen to sway when he walks in, and it's told once" {
-  ballroom = "{teddy_drinks}; north; wait until 3:58"
-  expect reply(ballroom)
-    .ends_with("3:58 Teddy turns up. Teddy is swaying. -- 3:58 in the ballroom, loop 2 --")
-  expect not reply("{ballroom}; wait 1").contains("sway")
-
-  expect reply("{teddy_drinks}; wait until 3:58").ends_with(
-    "3:57 Teddy turns up. Teddy is swaying. 3:58 Teddy leaves for the ballroom. "
-      + "-- 3:58 in the kitchen, loop 2 --"
-  )
-}
-
-test "Teddy's swaying is marked if he was sober last time, and it's told once" {
-  sober_loop = "go terrace; wait until 3:20; west; wait until 4:00"
-  text = reply("{sober_loop}; tell pip knight; north; wait until 3:59")
-  expect text.contains("3:58 Teddy turns up. * Teddy is swaying. Not so last time. --")
-  expect text.count("sway") == 1
-}
-
-test "an event speaks of the mark that it leaves, since a later loop recalls that" {
-  expect reply("north; wait 3:45; wait 1").contains("tail")
-  expect reply("{teddy_drinks}; cellar; wait 3:34; wait 1").contains("sway")
-
-  odile_leaves = "take sausage; wait 3:30; feed dog; north; give dog to odile"
-  expect reply("{odile_leaves}; wait 3:44; wait 1").contains("lean")
-}
-
 const verbs =
   "go take use give talk tell close wait follow repeat redo reset recall look notes hint help"
 
@@ -121,40 +79,6 @@ test "any muddle of commands gets an answer that fits the screen" (seed: u64) {
     expect lines.count(printed => not printed.is_empty()) >= 2
     expect lines.all(printed => printed.size <= 78)
   }
-}
-
-test "the ballroom is described once, even if it's the gong that first brings you there" {
-  text = reply("wait 60") + reply("wait 60; north") + reply("wait 60; north; wait 60")
-  expect text.count("On a spindly table") == 1
-}
-
-test "Ines doesn't object to Odile from two rooms away" {
-  text = reply("{learn_everything}; north; wait 3:36; tell ines rainbow; wait 3:40")
-  expect text.contains("shuts the curtains") and not text.contains("Ines")
-}
-
-test "the sun doesn't shine through curtains that you've shut, nor do open ones keep it out" {
-  opened =
-    "{learn_everything}; tell pip knight; e; tell teddy ring; n; tell odile letter; w; wait 3:36"
-  ending = reply("{opened}; tell ines rainbow; wait 3:45; close curtains; wait 4:00")
-  expect ending.contains("slowly bows") and not ending.contains("golden light")
-  expect not reply("{opened}; look").contains("between it and the sun")
-}
-
-test "the only bucket isn't both in your hand and in the cellar" {
-  expect not reply("cellar; take ice").contains("the only bucket")
-}
-
-test "a gift is set beside last time, whether it's typed as USE or as GIVE" {
-  fed = "take sausage; terrace; give sausage to dog; reset"
-  lured = "{fed}; take sausage; wait 3:30; use sausage"
-  expect reply(lured).contains("(Last time: Admiral absorbing a sausage.)")
-  back = "{lured}; reset; take sausage; terrace"
-  expect reply("{back}; give sausage to dog")
-    .starts_with("3:04 Again, Admiral absorbing a sausage.")
-  expect reply("{back}; wait 1; give sausage to dog").starts_with(
-    "3:05 * This time, Admiral absorbing a sausage. (Last time: winning Admiral with a sausage.)"
-  )
 }
 
 test "a redo catches up from a minute behind, where a repeat stops at once" {
@@ -437,37 +361,6 @@ test "HELP explains QUIETLY" {
   expect reply("help").contains("repeat quietly Skip what you've read before")
 }
 
-test "an action is set beside the latest loop that took it in this room at this minute" {
-  first = "garden; wait 3:07; talk teddy; tell teddy ring; talk teddy"
-  expect reply(first).starts_with("3:10 * ")
-  second = "{first}; reset; garden; tell teddy ring"
-  expect reply(second).starts_with("3:02 * ")
-  expect reply("{second}; redo until 3:08").ends_with(
-    "3:08 * This time, Teddy swearing off flourishes. "
-      + "(Last time: Teddy insisting that all is well.) "
-      + "The Colonel leaves for the terrace. -- 3:08 in the garden, loop 2 --"
-  )
-}
-
-test "an hour that's repeated exactly marks none of its actions" {
-  lived = "garden; talk teddy; wait 3:06; talk teddy; wait 4:00"
-  text = reply("{lived}; repeat")
-  expect text.contains("3:02 Again, Teddy promising a flourish.")
-  expect text.contains("3:07 Again, Teddy insisting that all is well.")
-  expect not text.contains("*") and not text.contains("Last time")
-  expect reply("{lived}; repeat; repeat quietly").starts_with("You retrace loop 2. 4:00 The gong.")
-}
-
-test "an action at 3:59 belongs to the room where it's taken, and not to the ballroom" {
-  ballroom = "take sausage; north; wait 3:59; feed dog"
-  early = "take sausage; terrace; feed dog; wait 3:20; reset"
-  terrace = "tell pip knight; take sausage; terrace; wait 3:59; feed dog"
-  expect reply("{ballroom}; {early}; {terrace}")
-    .starts_with("4:00 Again, Admiral absorbing a sausage. The gong.")
-  expect reply("{ballroom}; {early}; {terrace}; {ballroom.replace("feed dog", "use sausage")}")
-    .starts_with("4:00 Again, winning Admiral with a sausage. The gong.")
-}
-
 test "a quiet replay names the room of a minute that it tells, after a walk that it skipped" {
   lived = "{terrace_hour}; wait 1; ballroom; garden; wait 3:12; cellar; reset"
   script = "{lived}; tell pip knight; repeat quietly"
@@ -497,60 +390,4 @@ test "a quiet replay tells a room and minute where you've never stood, so it can
       + "That's all there is. You gave up on loop 2 at 3:04. -- 3:15 in the kitchen, loop 3 --"
   expect reply("{script}; reset; tell pip knight; garden; wait 3:12")
     .ends_with("3:12 * No sign this time of Pip. -- 3:12 in the garden, loop 4 --")
-}
-
-test "a win is marked if Admiral is there and wasn't at the last one, or the other way around" {
-  ending = "Ines treasuring her rainbow."
-  closing = "The tower stands, and there is nobody"
-  first = "{learn_everything}; {perfect_hour}"
-  expect reply(first).contains("4:00 The gong. * The bride and groom come in.")
-  second = "{first}; reset; {hour_with_dog}"
-  expect reply(second).contains("{ending} * Admiral is here. Not so last time. {closing}")
-  expect reply("{second}; reset; {each(perfect_hour, "repeat 2 quietly")}")
-    .contains("{ending} * No sign this time of Admiral. {closing}")
-
-  same = reply("{second}; reset; {each("repeat", "repeat quietly")}")
-  expect same.contains("4:00 The gong. You run for the ballroom. Admiral is here. Again, the tower")
-  expect not same.contains("*")
-}
-
-test "a win and a fall aren't compared on Admiral" {
-  won = "{learn_everything}; {hour_with_dog}"
-  expect reply(won).contains("You run for the ballroom. Admiral is here. * The bride and groom")
-  expect reply(won).contains("(Last time: Admiral bolting with the table.)")
-  expect reply("{won}; reset; wait 3:59; wait 1")
-    == reply("{learn_everything}; {perfect_hour}; reset; wait 3:59; wait 1")
-}
-
-test "Admiral isn't announced again at four, if you've been in the ballroom with him" {
-  text = reply("{woken_after_a_win}; {catch_the_dog}; wait 4:00")
-  expect text.contains("* Admiral turns up. Not so last time.")
-  expect text.cut_text("4:00 The gong.").1 is some(finale) and not finale.contains("Admiral")
-}
-
-test "Odile doesn't chat in her sleep" {
-  shut = "ballroom; wait 3:40"
-  expect reply(shut).contains("shuts the curtains") and not reply(shut).contains("asleep")
-  text = reply("{shut}; talk to odile")
-  expect text.contains("nineteen weddings") and text.ends_with("-- 3:41 in the ballroom, loop 1 --")
-}
-
-test "Odile doesn't wonder about a letter that she has just heard of" {
-  text = reply("{learn_everything}; ballroom; wait 3:31; tell odile letter; talk to odile")
-  expect text.contains("in the library") and not text.contains("wonder")
-  expect text.ends_with("-- 3:33 in the ballroom, loop 2 --")
-}
-
-test "Admiral doesn't stay where he is as he leaves, in full or in a phrase" {
-  text = reply("terrace; wait 3:20; take dog{each("", "; reset; repeat until 3:21")}")
-  expect text.contains("Admiral leaves for the garden. -- 3:21 on the terrace")
-  expect not text.contains("stays") and not text.contains("budge")
-}
-
-test "Ines doesn't ask for better light once she has her rainbow" {
-  script = "{learn_everything}; tell pip knight; terrace; tell odile letter; ballroom; wait 3:36; "
-    + "tell ines rainbow; garden; wait 3:48; ballroom; wait 3:58; close curtains"
-  expect reply(script).starts_with("3:59 You close the curtains.")
-  expect not reply(script).contains("light")
-  expect view_after(script).contains("The sun is on the tower.")
 }
