@@ -77,6 +77,29 @@ test "LOVE is the letter only if no other secret is named" {
     .starts_with("3:03 You tell Odile what the Colonel writes")
 }
 
+test "a line is read by its verb and the names in it, whatever else it says" {
+  var script = "{learn_everything}; take sausage; terrace"
+  for (line, refusal) in [
+    (
+      "tell odile the colonel loves her",
+      "That's no secret that you know. Your NOTES list the ones that you do.",
+    ),
+    ("mop up the ice water", "One thing at a time."),
+    ("move north", "Name something that you could carry in an apron or lead by the collar."),
+  ] {
+    script.add("; {line}")
+    expect reply(script) == "{refusal} -- 3:03 on the terrace, loop 2 --"
+  }
+
+  script.add("; talk to odile about the letter")
+  expect reply(script).starts_with("3:04") and reply(script).contains("nineteen weddings")
+  expect session_after(script).game.hour.courtship is :unspoken
+
+  script.add("; feed the dog a cream puff")
+  expect reply(script).starts_with("3:05 The sausage ceases to exist.")
+  expect reply("{script}; i") == "You have only your apron. -- 3:05 on the terrace, loop 2 --"
+}
+
 test "a colon after a name doesn't send the line to another guest" {
   told = "{learn_everything}; terrace; wait 3:10; tell odile: the colonel wrote you a letter"
   expect reply(told).starts_with("3:11 You tell Odile")

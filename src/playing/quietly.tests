@@ -3,7 +3,9 @@ import ../commands { Confusion }
 import ../story/deed_words { deed_words }
 import ../story/frame
 import ../story/room_words { room_description }
-import ../testing/scripts { reply, terrace_hour, two_sausages, view_after, woken_after_a_win }
+import ../testing/scripts {
+  learn_everything, reply, terrace_hour, two_sausages, view_after, woken_after_a_win,
+}
 
 test "a quiet repeat skips to where you stand" {
   script = "{terrace_hour}; repeat until 3:19 quietly"
@@ -125,6 +127,27 @@ test "a quiet replay names the room before an action, unless the replay began th
   expect reply("{warned}; terrace; repeat quietly")
     .starts_with("You retrace loop 2. 3:09 The garden. {talk}")
   expect reply("{warned}; redo quietly").starts_with("You retrace loop 2. 3:09 {talk}")
+}
+
+test "a quiet replay names no room for an action that it tells at four" {
+  fed = "tell pip knight; take sausage; garden; wait 3:57; terrace; feed dog; wait 1"
+  lured = "take sausage; wait 3:30; feed dog; reset"
+  script = "{learn_everything}; {fed}; {lured}; repeat 2 until 3:57; wait 1"
+  expect reply(script).ends_with("-- 3:58 in the garden, loop 4 --")
+  expect reply("{script}; redo 2 quietly").starts_with(
+    "You retrace loop 2. 4:00 * This time, Admiral absorbing a sausage. "
+      + "(Last time: winning Admiral with a sausage.) The gong. You run for the ballroom."
+  )
+}
+
+test "a quiet redo skips a familiar action that it takes late, which still becomes last time" {
+  script = "garden; wait 3:07; talk teddy; wait 3:12; reset; garden; wait 3:09; redo quietly"
+  expect reply(script).starts_with("You retrace loop 1. The garden. Roses,")
+  expect reply("{script}; reset; recall").contains("3:09 talked to Teddy")
+
+  text = reply("{script}; reset; garden; tell teddy ring; wait 3:09; talk teddy")
+  expect text.starts_with("3:10 * ")
+  expect text.contains("(Last time: Teddy insisting that all is well.)")
 }
 
 test "QUIETLY lasts for one line" {

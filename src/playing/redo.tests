@@ -3,7 +3,8 @@ import ../game { Step }
 import ../story/deed_words { deed_words }
 import ../story/frame
 import ../testing/scripts {
-  learn_everything, reply, session_after, three_errands, two_sausages, woken_after_a_win,
+  catch_the_dog, learn_everything, reply, session_after, three_errands, two_sausages,
+  woken_after_a_win,
 }
 
 const chat_with_odile = "go ballroom; go terrace; talk to odile; wait until 4:00"
@@ -51,6 +52,28 @@ test "a redo counts a use as a gift, and one sausage as only the first of two" {
     "3:07 Again, pocketing a sausage. The Colonel leaves for the garden. "
       + "That's all there is. You gave up on loop 1 at 3:07. -- 3:07 in the kitchen, loop 2 --"
   )
+}
+
+const woken_after_the_dog = "{learn_everything}; {catch_the_dog}; wait 4:00; reset"
+
+test "a redo counts a try that failed as the errand done" {
+  tied = "{woken_after_the_dog}; repeat until 3:22; tie dog"
+  slipped = deed_words(:fumble_knot).full.replace("\n", " ")
+  expect reply(tied).starts_with("3:23 * {slipped}")
+
+  text = reply("{tied}; redo")
+  expect not text.contains("handing Admiral back")
+  expect not text.contains("Left undone") and not text.contains("The replay stops")
+  expect text.contains("Sixty pounds of faith")
+  expect text.ends_with("-- 3:00 in the kitchen, loop 4 --")
+}
+
+test "a redo doesn't count a talk that hands something over as the gift" {
+  talked = "{woken_after_the_dog}; repeat until 3:23; talk to odile"
+  expect reply(talked).starts_with("3:24 Again, handing Admiral back to Odile.")
+  expect reply("{talked}; redo")
+    == "The replay stops. At 3:23 in loop 2 you gave Admiral to Odile. Odile isn't here. "
+      + "-- 3:24 in the ballroom, loop 3 --"
 }
 
 test "a redo lists what it had no time for, and the next one carries on from there" {

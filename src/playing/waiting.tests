@@ -1,4 +1,5 @@
 // Walks, WAIT and FOLLOW: what lets time go by, and where it stops.
+import ../story/scene_words { scene_words }
 import ../testing/scripts { reply }
 
 test "a walk doesn't carry on into the next loop" {
@@ -22,6 +23,19 @@ test "following a guest stops at each new event, and passes over familiar ones" 
   // This news comes in the second follow's tenth minute, so it's the news that stops it.
   expect reply("follow pip until 3:15; reset; follow pip; follow pip")
     .ends_with("[A secret: Pip is a KNIGHT in need of a quest.] -- 3:20 on the terrace, loop 2 --")
+}
+
+test "a familiar event that differs from last time stops a plain wait, and not a plain follow" {
+  script =
+    "terrace; wait 3:20; reset; tell pip knight; terrace; wait 3:20; reset; terrace; wait 3:17"
+  freed = "3:20 * This time, Pip freeing Admiral and his lead smashing the magnum."
+  waited = reply("{script}; wait")
+  expect waited.contains(freed) and waited.ends_with("-- 3:20 on the terrace, loop 3 --")
+
+  followed = reply("{script}; follow pip")
+  dug_up = scene_words(:dog_finds_ring).full.replace("\n", " ")
+  expect followed.contains(freed) and followed.contains(dug_up)
+  expect followed.ends_with("-- 3:25 in the garden, loop 3 --")
 }
 
 test "a plain follow stops after ten minutes, and says so unless it's four" {
