@@ -1,11 +1,15 @@
 // Reads a typed line. The first word is the verb, and its nouns are picked out from the rest, so
 // "give the dog a sausage" means the same as "give sausage dog".
-import unicode
 import ./actions { Action }
-import ./hour { Guest, Item, Secret }
+import ./hour { Guest, Item }
 import ./house { Direction, Room }
-import ./minutes { Minute, parse_time }
-import ./nouns { direction_named, guest_named, item_named, room_named, secret_named }
+import ./minutes { Minute }
+import ./nouns { direction_named, guest_named, room_named }
+import ./parsing/confusion { Confusion }
+import ./parsing/loops { Account, split_loop, split_quietly, split_without }
+import ./parsing/names { guest, keeps_to_names, named, recipient, secret, thing, without_guests }
+import ./parsing/times { Span, end_time, has_bare_four, span }
+import ./parsing/words { unpunctuated, words_of }
 
 pub type Command =
   | act(Action)
@@ -26,32 +30,6 @@ pub type Command =
   | hint
   | help
   | quit
-
-// How long to keep at something.
-pub type Span = until_news | minutes(Minute) | until(Minute)
-
-// How much of a replay is told.
-pub type Account = full | quiet
-
-pub table Confusion | message: Str {
-  unknown_verb      | "That isn't something you know how to do. Type HELP for what is."
-  where             | "Go where? Name a room or a direction."
-  whom              | "Whom? Name Pip, Odile, the Colonel, Ines, Teddy or Admiral."
-  what              | "Name something that you could carry in an apron or lead by the collar."
-  which_gift        | "Name both, as in GIVE SAUSAGE TO DOG."
-  one_at_a_time     | "One thing at a time."
-  not_yours         | "A caterer who confiscates things doesn't work again. You'll have to be subtler."
-  immovable         | "It took four people to put the tower there. You'll have to work on the guests."
-  sabotage          | "The afternoon needs no help from you in going wrong."
-  which_secret      | "That's no secret that you know. Your NOTES list the ones that you do."
-  when              | "Give a time from 3:00 to 4:00, such as 3:20, or from 1 to 60 minutes."
-  which_hour        | "Try REPEAT, REPEAT UNTIL 3:20, or REPEAT LOOP 2 UNTIL 3:20."
-  which_redo        | "Try REDO, REDO UNTIL 3:20, or REDO LOOP 2 WITHOUT 3:04."
-  which_loop        | "Try RECALL, or RECALL LOOP 2."
-  waking_a_guest    | "It's a rule of the trade that a caterer never wakes a guest."
-  maybe_reset       | "If you mean to give up this hour, type RESET by itself."
-  maybe_quit        | "If you mean to leave the game, type QUIT by itself."
-}
 
 // Fails with a Confusion.
 pub fn parse(line: Str) -> Command {
@@ -96,55 +74,6 @@ pub fn parse(line: Str) -> Command {
     _ if action(verb, unpunctuated(rest)) is some(chosen) => :act(chosen)
     else => destination(bare_words.first_items(1)) else fail Confusion.unknown_verb
   }
-}
-
-spec fn keeps_to_names(chosen: Action, verb: Str, words: [Text]) -> Bool {
-  :get(item) | :use(item) | :give(item, _) = chosen else return true
-  is_the_thing = match verb {
-    "mop" | "wipe" => item is :towel
-    "ice" | "chill" => item is :ice
-    "feed" if item is :sausage | :dog => item is :sausage
-    else => any word in words { item_named(word) == item }
-  }
-
-  // Any name but the thing's own is a guest's. TAKE ignores guests, and the rest have just one.
-  is_the_thing
-    and (every word in words {
-      if item_named(word) != item {
-        item_named(word) is none | some(:dog)
-          and (chosen is :get(_) or whom(word) is none or whom(word) == receiver(chosen))
-      }
-    })
-    and (receiver(chosen) is none or any word in words { whom(word) == receiver(chosen) })
-}
-
-spec fn whom(word: Str) -> Guest? {
-  if word == "lead" { :admiral } else { guest_named(word) }
-}
-
-spec fn receiver(chosen: Action) -> Guest? {
-  if chosen is :give(_, guest) { guest } else { none }
-}
-
-const punctuation = ascii_set(".,!?\"'")
-
-fn words_of(line: Str) -> List<Text> {
-  line.lower_ascii().words().map(word => {
-    is_fraction = word.bytes is ['.', '0'..='9', ..]
-    Text(if is_fraction { word } else { word.trim_chars(punctuation) })
-  })
-}
-
-// A word that's all punctuation is dropped, so that "quit ..." has nothing after its verb.
-fn unpunctuated(words: [Text]) -> List<Text> {
-  words.filter_map(word => {
-    trimmed = bare(word)
-    if trimmed.is_empty() { none } else { Text(trimmed) }
-  })
-}
-
-fn bare(word: Str) -> Str {
-  unicode.trim_where(word, c => unicode.category(c).label.starts_with("P"))
 }
 
 // Returns none unless the verb is one for giving up the hour or the game. Neither can be undone, so
@@ -209,104 +138,9 @@ fn gift(words: [Text]) -> Action {
   :give(given, who)
 }
 
-// Admiral can be given as well as given to, so he's the thing only if nothing else is.
-fn thing(words: [Text]) -> Item? {
-  claim if succeeds {
-    (result is none or any word in words { item_named(word) == result }) and every word in words {
-      item_named(word) is none
-        or item_named(word) == result
-        or (item_named(word) is some(:dog) and result is not none)
-    }
-  }
-
-  items = words.filter_map(word => item_named(word))
-  sole(items.filter(item => item is not :dog)) else items.first()
-}
-
-// Unless Admiral is the item, he's a guest by any of his names.
-fn recipient(words: [Text], item: Item?) -> Guest? {
-  claim if succeeds {
-    (result is none or any word in words { whom(word) == result }) and every word in words {
-      whom(word) is none
-        or whom(word) == result
-        or (item is some(:dog) and item_named(word) == item)
-    }
-  }
-
-  sole(words.filter_map(word => match (item_named(word), item) {
-    (some(:dog), some(:dog)) => none
-    (some(:dog), _) => Guest.admiral
-    else => guest_named(word)
-  }))
-}
-
-// Fails if the names are for more than one thing, or guest.
-fn sole<T: Copy + Equal>(meanings: [T]) -> T? {
-  first = try meanings.first()
-  if meanings.any(other => other != first) { fail Confusion.one_at_a_time }
-  first
-}
-
 fn destination(words: [Text]) -> Command? {
   if named(words, room_named) is some(room) { return :walk(room) }
   :head(try named(words, direction_named))
-}
-
-fn guest(words: [Text]) -> Guest { named(words, guest_named) else fail Confusion.whom }
-
-// "love" is too common a word to count if a secret is named outright.
-fn secret(words: [Text]) -> Secret {
-  if named(words, secret_named) is some(first) { return first }
-  if words.has("love") { :letter } else { fail Confusion.which_secret }
-}
-
-// Drops the guests' names, along with any punctuation that stands beside them.
-fn without_guests(words: [Text]) -> List<Text> {
-  words
-    .chunks_by(word => bare(word).is_empty() or names_guest(bare(word)))
-    .filter(run => not run.any(word => names_guest(bare(word))))
-    .flat_map(run => copy run)
-}
-
-fn names_guest(word: Str) -> Bool {
-  word is "the" | "best" | "flower" or guest_named(word) is not none
-}
-
-fn named<T: Copy>(words: [Text], meaning: fn(Str) -> T?) -> T? {
-  for word in words {
-    if meaning(word) is some(found) { return found }
-  }
-
-  none
-}
-
-// "four" is four o'clock only straight after "until", "till" or "to". Anywhere else it may well
-// mean four minutes, or loop 4.
-fn has_bare_four(words: [Text]) -> Bool {
-  for at in 1..words.size {
-    if words[at] == "four" and words[at - 1] is not "until" | "till" | "to" { return true }
-  }
-
-  false
-}
-
-// Unlike a noun, a time has to be all that's there, since a misread one would waste the loop.
-fn span(words: [Text]) -> Span {
-  if words.is_empty() { return :until_news }
-  rest = if words[0] == "for" { words[1..] } else { words }
-  match rest {
-    [word] | [word, "minute" | "minutes"]
-      if word.parse_digits(10) is some(count) and 1 <= count <= 60 => :minutes(Int(count))
-    else => :until(end_time(rest) else fail Confusion.when)
-  }
-}
-
-fn end_time(words: [Text]) -> Minute? {
-  match words {
-    [time] | ["until" | "till" | "to", time] | ["up", "until" | "till" | "to", time] =>
-      parse_time(time)
-    else => none
-  }
 }
 
 // `line` begins with the verb, here and in `redo`.
@@ -327,47 +161,7 @@ fn redo(take line: List<Text>) -> Command {
   :redo(loop_number, end_time(ending) else fail Confusion.which_redo, without, account)
 }
 
-// Reads any "quietly", wherever it stands. Returns the account that's asked for, and the other
-// words.
-fn split_quietly(take words: List<Text>) -> (Account, List<Text>) {
-  account: Account = if words.has("quietly") { :quiet } else { :full }
-  words.retain(word => word != "quietly")
-  (account, words)
-}
-
-// Reads any "without 3:00 and 3:04". Returns its times, and the words before or after it. Returns
-// none if it can't be read, or has words on both sides.
-fn split_without(words: [Text]) -> (List<Minute>, [Text])? {
-  at = words.find("without") else return ([], words)
-  after = words[at + 1..]
-  stop = after.find_where(word => word is "up" | "until" | "till" | "to")
-    else return (try time_list(after), words[..at])
-  if at == 0 { (try time_list(after[..stop]), after[stop..]) } else { none }
-}
-
-// Reads one or more times. An "and" has to stand between two of them.
-fn time_list(words: [Text]) -> List<Minute>? {
-  var times = List<Minute>(), is_after_time = false
-  for word in words {
-    if not (is_after_time and word == "and") { times.push(try parse_time(word)) }
-    is_after_time = word != "and"
-  }
-
-  if is_after_time { times } else { none }
-}
-
 fn recall(words: [Text]) -> Command {
   (loop_number, rest) = split_loop(words)
   if rest.is_empty() { :recall(loop_number) } else { fail Confusion.which_loop }
-}
-
-// Reads an opening such as "loop 2" or "the last hour". Returns its number, if it has one, and the
-// words after it.
-fn split_loop(words: [Text]) -> (Int?, [Text]) {
-  at = words.find_where(word => word is not "the" | "last" | "loop" | "hour") else words.size
-  if at < words.size and words[at].to_int() is some(number) and not words[..at].has("last") {
-    return (number, words[at + 1..])
-  }
-
-  (none, words[at..])
 }

@@ -1,8 +1,9 @@
 // Tries words in every order, and asks that whatever is read from a line was plainly said in it.
 import ./actions { Action }
-import ./commands { Command, Confusion, parse }
+import ./commands { Command, parse }
 import ./hour { Guest, Item, Secret }
 import ./minutes { Minute, clock_time }
+import ./parsing/confusion { Confusion }
 import ./testing/inputs { lines_from }
 
 const words_of_time = "for until till to up the last loop hour minute minutes 4 four .4 3:20 4:00"

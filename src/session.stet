@@ -1,6 +1,6 @@
 // A sitting at the game: a typed line goes in, and a page comes out.
 import ./actions { Action, Refusal }
-import ./commands { Account, Command, Confusion, Span }
+import ./commands { Command }
 import ./endings { fall, fates }
 import ./errands { has_errand_at, keeps_to_plan, undone_before }
 import ./game { ErrandId, Game, hour_after }
@@ -12,6 +12,9 @@ import ./minutes { Minute, clock_time, four_o_clock }
 import ./narrator { Report, quiet_account }
 import ./notebook
 import ./page { Page }
+import ./parsing/confusion { Confusion }
+import ./parsing/loops { Account }
+import ./parsing/times { Span }
 import ./prose { narrate }
 import ./story/frame
 import ./story/refusal_words { refusal_words }

@@ -2,7 +2,7 @@
 // shares the rules of a single minute with the game, and none of its loops, memory or commands.
 import random
 import ./actions { Action, Refusal }
-import ./commands { Account, Command, Span }
+import ./commands { Command }
 import ./endings { Fate }
 import ./game { Step }
 import ./hour { Guest, Hour }
@@ -10,6 +10,8 @@ import ./house { Direction, Room }
 import ./looking { look_around }
 import ./minutes { Minute, clock_time, parse_time }
 import ./page { Page }
+import ./parsing/loops { Account }
+import ./parsing/times { Span }
 import ./session { Session }
 import ./story/frame
 import ./story/refusal_words { refusal_words }

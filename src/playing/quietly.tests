@@ -1,5 +1,5 @@
 // QUIETLY: what a replay skips, and what it still tells.
-import ../commands { Confusion }
+import ../parsing/confusion { Confusion }
 import ../story/deed_words { deed_words }
 import ../story/frame
 import ../story/room_words { room_description }

@@ -1,5 +1,5 @@
 // How times and loops' numbers are read, and above all the word FOUR.
-import ../commands { Confusion }
+import ../parsing/confusion { Confusion }
 import ../testing/scripts { reply }
 
 test "FOUR is a time only straight after UNTIL, TILL or TO" {

@@ -1,0 +1,45 @@
+// Reads which earlier loop is meant, and how to replay it.
+import ../minutes { Minute, parse_time }
+
+// How much of a replay is told.
+pub type Account = full | quiet
+
+// Reads any "quietly", wherever it stands. Returns the account that's asked for, and the other
+// words.
+pub fn split_quietly(take words: List<Text>) -> (Account, List<Text>) {
+  account: Account = if words.has("quietly") { :quiet } else { :full }
+  words.retain(word => word != "quietly")
+  (account, words)
+}
+
+// Reads any "without 3:00 and 3:04". Returns its times, and the words before or after it. Returns
+// none if it can't be read, or has words on both sides.
+pub fn split_without(words: [Text]) -> (List<Minute>, [Text])? {
+  at = words.find("without") else return ([], words)
+  after = words[at + 1..]
+  stop = after.find_where(word => word is "up" | "until" | "till" | "to")
+    else return (try time_list(after), words[..at])
+  if at == 0 { (try time_list(after[..stop]), after[stop..]) } else { none }
+}
+
+// Reads one or more times. An "and" has to stand between two of them.
+fn time_list(words: [Text]) -> List<Minute>? {
+  var times = List<Minute>(), is_after_time = false
+  for word in words {
+    if not (is_after_time and word == "and") { times.push(try parse_time(word)) }
+    is_after_time = word != "and"
+  }
+
+  if is_after_time { times } else { none }
+}
+
+// Reads an opening such as "loop 2" or "the last hour". Returns its number, if it has one, and the
+// words after it.
+pub fn split_loop(words: [Text]) -> (Int?, [Text]) {
+  at = words.find_where(word => word is not "the" | "last" | "loop" | "hour") else words.size
+  if at < words.size and words[at].to_int() is some(number) and not words[..at].has("last") {
+    return (number, words[at + 1..])
+  }
+
+  (none, words[at..])
+}
