@@ -6,9 +6,9 @@ import ./house { Direction, Room }
 import ./minutes { Minute }
 import ./nouns { direction_named, guest_named, room_named }
 import ./parsing/confusion { Confusion }
-import ./parsing/loops { Account, split_loop, split_quietly, split_without }
+import ./parsing/loops { Account, recalled_loop, replay_request }
 import ./parsing/names { guest, keeps_to_names, named, recipient, secret, thing, without_guests }
-import ./parsing/times { Span, end_time, has_bare_four, span }
+import ./parsing/times { Span, has_bare_four, span }
 import ./parsing/words { unpunctuated, words_of }
 
 pub type Command =
@@ -54,11 +54,10 @@ pub fn parse(line: Str) -> Command {
   rest = words[1..]
   match verb {
     "go" | "walk" | "run" | "enter" => destination(unpunctuated(rest)) else fail Confusion.where
-    "wait" | "z" | "follow" | "f" if has_bare_four(words) => fail Confusion.when
     "wait" | "z" => :wait(span(rest))
-    "follow" | "f" => :follow(guest(unpunctuated(rest)), span(without_guests(rest)))
-    "repeat" | "replay" | "r" => repeat(words)
-    "redo" => redo(words)
+    "follow" | "f" => follow(rest)
+    "repeat" | "replay" | "r" => repeat(rest)
+    "redo" => redo(rest)
     "look" | "l" | "examine" | "x" | "search" => if rest.all(word => word == "around") {
       :look
     } else {
@@ -68,7 +67,7 @@ pub fn parse(line: Str) -> Command {
     "map" => :map
     "notes" | "secrets" => :notes
     "timeline" => :timeline
-    "recall" => recall(rest)
+    "recall" => :recall(recalled_loop(rest))
     "hint" | "think" => :hint
     "help" => :help
     _ if action(verb, unpunctuated(rest)) is some(chosen) => :act(chosen)
@@ -87,6 +86,23 @@ fn giving_up(words: [Text]) -> Command? {
     ["reset" | "sleep" | "wake", ..] => fail Confusion.maybe_reset
     else => none
   }
+}
+
+fn follow(words: [Text]) -> Command {
+  // This has to come first, since dropping the name could bring "until" and "four" together.
+  if has_bare_four(words) { fail Confusion.when }
+  :follow(guest(unpunctuated(words)), span(without_guests(words)))
+}
+
+fn repeat(words: [Text]) -> Command {
+  asked = replay_request(words) else fail Confusion.which_hour
+  if not asked.without.is_empty() { fail Confusion.which_hour }
+  :repeat(asked.loop_number, asked.end, asked.account)
+}
+
+fn redo(words: [Text]) -> Command {
+  asked = replay_request(words) else fail Confusion.which_redo
+  :redo(asked.loop_number, asked.end, asked.without, asked.account)
 }
 
 // Returns none if the verb isn't one that takes a minute.
@@ -141,27 +157,4 @@ fn gift(words: [Text]) -> Action {
 fn destination(words: [Text]) -> Command? {
   if named(words, room_named) is some(room) { return :walk(room) }
   :head(try named(words, direction_named))
-}
-
-// `line` begins with the verb, here and in `redo`.
-fn repeat(take line: List<Text>) -> Command {
-  (account, words) = split_quietly(line)
-  if has_bare_four(words) { fail Confusion.which_hour }
-  (loop_number, rest) = split_loop(words[1..])
-  if rest.is_empty() { return :repeat(loop_number, none, account) }
-  :repeat(loop_number, end_time(rest) else fail Confusion.which_hour, account)
-}
-
-fn redo(take line: List<Text>) -> Command {
-  (account, words) = split_quietly(line)
-  if has_bare_four(words) { fail Confusion.which_redo }
-  (loop_number, rest) = split_loop(words[1..])
-  (without, ending) = split_without(rest) else fail Confusion.which_redo
-  if ending.is_empty() { return :redo(loop_number, none, without, account) }
-  :redo(loop_number, end_time(ending) else fail Confusion.which_redo, without, account)
-}
-
-fn recall(words: [Text]) -> Command {
-  (loop_number, rest) = split_loop(words)
-  if rest.is_empty() { :recall(loop_number) } else { fail Confusion.which_loop }
 }

@@ -54,6 +54,7 @@ test "a line that isn't understood says what's missing" {
   expect parse("tell pip a joke") fails :which_secret
   expect parse(each("wait 0", "wait 61", "wait until", "wait until 20", "wait 4:01")) fails :when
   expect parse(each("repeat until 20", "repeat 1 2", "repeat until 5:00")) fails :which_hour
+  expect parse(each("repeat without 3:04", "repeat until 3:20 without 3:04")) fails :which_hour
 }
 
 test "a redo has one time to stop and one list of times, and nothing else" {

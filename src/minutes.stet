@@ -10,7 +10,7 @@ pub fn clock_time(minute: Minute) -> Text {
 }
 
 pub fn parse_time(word: Str) -> Minute? {
-  if word is "4:00" | "4.00" | "four" { return four_o_clock }
+  if word is "4:00" | "4.00" { return four_o_clock }
   digits = try (word.strip_prefix("3:") else word.strip_prefix("3."))
   minute = try digits.parse_digits(10)
   if digits.size == 2 and minute < four_o_clock { Minute.of(minute) } else { none }

@@ -1,19 +1,9 @@
 // Reads a time of day, or a length of time.
-import ../minutes { Minute, parse_time }
+import ../minutes { Minute, four_o_clock, parse_time }
 import ./confusion { Confusion }
 
 // How long to keep at something.
 pub type Span = until_news | minutes(Minute) | until(Minute)
-
-// "four" is four o'clock only straight after "until", "till" or "to". Anywhere else it may well
-// mean four minutes, or loop 4.
-pub fn has_bare_four(words: [Text]) -> Bool {
-  for at in 1..words.size {
-    if words[at] == "four" and words[at - 1] is not "until" | "till" | "to" { return true }
-  }
-
-  false
-}
 
 // Unlike a noun, a time has to be all that's there, since a misread one would waste the loop.
 pub fn span(words: [Text]) -> Span {
@@ -26,10 +16,24 @@ pub fn span(words: [Text]) -> Span {
   }
 }
 
+// "four" is four o'clock only straight after "until". Anywhere else it may well mean four minutes,
+// or loop 4.
 pub fn end_time(words: [Text]) -> Minute? {
   match words {
-    [time] | ["until" | "till" | "to", time] | ["up", "until" | "till" | "to", time] =>
+    [time] => parse_time(time)
+    [link, time] | ["up", link, time] if means_until(link) => if time == "four" {
+      four_o_clock
+    } else {
       parse_time(time)
+    }
     else => none
   }
 }
+
+pub fn has_bare_four(words: [Text]) -> Bool {
+  any at, word in words {
+    word == "four" and (at == 0 or not means_until(words[at - 1]))
+  }
+}
+
+pub fn means_until(word: Str) -> Bool { word is "until" | "till" | "to" }
