@@ -7,9 +7,11 @@ import ./minutes { Minute }
 import ./nouns { direction_named, guest_named, room_named }
 import ./parsing/confusion { Confusion }
 import ./parsing/loops { Account, recalled_loop, replay_request }
-import ./parsing/names { guest, keeps_to_names, named, recipient, secret, thing, without_guests }
+import ./parsing/names {
+  guest, has_name, keeps_to_names, named, recipient, secret, thing, without_guests,
+}
 import ./parsing/times { Span, has_bare_four, span }
-import ./parsing/words { unpunctuated, words_of }
+import ./parsing/words { Word, names_of, words_of }
 
 pub type Command =
   | act(Action)
@@ -34,35 +36,30 @@ pub type Command =
 // Fails with a Confusion.
 pub fn parse(line: Str) -> Command {
   // Just these lines ask to give up the game or the hour, whatever their punctuation.
-  claim (succeeds and result is :quit) == (unpunctuated(words_of(line)) is ["quit" | "q"])
+  claim (succeeds and result is :quit) == (names_of(words_of(line.lower_ascii())) is ["quit" | "q"])
   claim (succeeds and result is :reset)
-    == (unpunctuated(words_of(line)) is ["reset" | "sleep" | "wake"] | ["wake", "up"])
+    == (names_of(words_of(line.lower_ascii())) is ["reset" | "sleep" | "wake"] | ["wake", "up"])
 
   // What's taken, used or given is the thing that the line names, and goes to the guest it names.
   claim if succeeds and result is :act(chosen) {
-    typed = words_of(line)
-    typed.size > 0 and keeps_to_names(chosen, typed[0], unpunctuated(typed[1..]))
+    typed = words_of(line.lower_ascii())
+    typed.size > 0 and keeps_to_names(chosen, typed[0].text, typed[1..])
   }
 
-  words = words_of(line)
-  bare_words = unpunctuated(words)
-  if giving_up(bare_words) is some(command) { return command }
+  lowered = line.lower_ascii()
+  words = words_of(lowered)
+  if giving_up(words) is some(command) { return command }
   if line.trim() == "?" { return :help }
 
-  // Punctuation means nothing around a name, but it can be part of a time or a number.
-  verb = words.first() else fail Confusion.unknown_verb
+  verb = words.first()?.text else fail Confusion.unknown_verb
   rest = words[1..]
   match verb {
-    "go" | "walk" | "run" | "enter" => destination(unpunctuated(rest)) else fail Confusion.where
+    "go" | "walk" | "run" | "enter" => destination(rest) else fail Confusion.where
     "wait" | "z" => :wait(span(rest))
     "follow" | "f" => follow(rest)
     "repeat" | "replay" | "r" => repeat(rest)
     "redo" => redo(rest)
-    "look" | "l" | "examine" | "x" | "search" => if rest.all(word => word == "around") {
-      :look
-    } else {
-      :examine(unpunctuated(rest))
-    }
+    "look" | "l" | "examine" | "x" | "search" => look(rest)
     "inventory" | "i" => :inventory
     "map" => :map
     "notes" | "secrets" => :notes
@@ -70,15 +67,15 @@ pub fn parse(line: Str) -> Command {
     "recall" => :recall(recalled_loop(rest))
     "hint" | "think" => :hint
     "help" => :help
-    _ if action(verb, unpunctuated(rest)) is some(chosen) => :act(chosen)
-    else => destination(bare_words.first_items(1)) else fail Confusion.unknown_verb
+    _ if action(verb, rest) is some(chosen) => :act(chosen)
+    else => opening_destination(words) else fail Confusion.unknown_verb
   }
 }
 
 // Returns none unless the verb is one for giving up the hour or the game. Neither can be undone, so
 // no word after the verb is ignored.
-fn giving_up(words: [Text]) -> Command? {
-  match words {
+fn giving_up(words: [Word]) -> Command? {
+  match names_of(words) {
     ["quit" | "q"] => :quit
     ["quit" | "q", ..] => fail Confusion.maybe_quit
     ["reset" | "sleep" | "wake"] | ["wake", "up"] => :reset
@@ -88,44 +85,49 @@ fn giving_up(words: [Text]) -> Command? {
   }
 }
 
-fn follow(words: [Text]) -> Command {
-  // This has to come first, since dropping the name could bring "until" and "four" together.
-  if has_bare_four(words) { fail Confusion.when }
-  :follow(guest(unpunctuated(words)), span(without_guests(words)))
+fn look(words: [Word]) -> Command {
+  if words.all(word => word.text == "around") { return :look }
+  :examine(names_of(words).map(name => Text(name)))
 }
 
-fn repeat(words: [Text]) -> Command {
+fn follow(words: [Word]) -> Command {
+  // This has to come first, since dropping the name could bring "until" and "four" together.
+  if has_bare_four(words) { fail Confusion.when }
+  :follow(guest(words), span(without_guests(words)))
+}
+
+fn repeat(words: [Word]) -> Command {
   asked = replay_request(words) else fail Confusion.which_hour
   if not asked.without.is_empty() { fail Confusion.which_hour }
   :repeat(asked.loop_number, asked.end, asked.account)
 }
 
-fn redo(words: [Text]) -> Command {
+fn redo(words: [Word]) -> Command {
   asked = replay_request(words) else fail Confusion.which_redo
   :redo(asked.loop_number, asked.end, asked.without, asked.account)
 }
 
 // Returns none if the verb isn't one that takes a minute.
-fn action(verb: Str, words: [Text]) -> Action? {
+fn action(verb: Str, words: [Word]) -> Action? {
   match verb {
     "take" | "get" | "pick" | "grab" | "catch" | "move" => :get(portable(words))
     "untie" | "free" | "push" | "kick" | "break" | "smash" => fail Confusion.sabotage
-    "open" if words.has("curtains") => fail Confusion.sabotage
+    "open" if has_name(words, "curtains") => fail Confusion.sabotage
     "use" | "put" | "tie" => use(words)
-    "mop" | "wipe" => use(words + ["towel"])
-    "ice" | "chill" => use(words + ["ice"])
+    "mop" | "wipe" => use(words + [Word { text: verb, name: "towel" }])
+    "ice" | "chill" => use(words + [Word { text: verb, name: "ice" }])
     "feed" => feed(words)
     "give" | "show" | "return" => gift(words)
     "talk" | "ask" | "speak" | "pet" => :talk(guest(words))
     "tell" | "warn" => :tell(guest(words), secret(words))
     "knight" => :tell(guest(words), :knight)
-    "close" | "shut" | "draw" if words.any(word => word is "curtain" | "curtains") =>
+    "close" | "shut" | "draw" if words.any(word => word.name is "curtain" | "curtains") =>
       :close_curtains
     else => none
   }
 }
 
-fn portable(words: [Text]) -> Item {
+fn portable(words: [Word]) -> Item {
   thing(words) else fail (named(words, why_not_taken) else Confusion.what)
 }
 
@@ -136,25 +138,30 @@ table why_not_taken(word: Str) -> Confusion? {
 }
 
 // Using a thing on a guest is giving it to them.
-fn use(words: [Text]) -> Action {
+fn use(words: [Word]) -> Action {
   item = thing(words)
   target = recipient(words, item)
   used = item else fail Confusion.what
   if target is some(who) { :give(used, who) } else { :use(used) }
 }
 
-fn feed(words: [Text]) -> Action {
+fn feed(words: [Word]) -> Action {
   food: Item = if thing(words) is some(item) and item is not :dog { item } else { :sausage }
   :give(food, recipient(words, food) else fail Confusion.whom)
 }
 
-fn gift(words: [Text]) -> Action {
+fn gift(words: [Word]) -> Action {
   item = thing(words)
   (some(given), some(who)) = (item, recipient(words, item)) else fail Confusion.which_gift
   :give(given, who)
 }
 
-fn destination(words: [Text]) -> Command? {
+fn destination(words: [Word]) -> Command? {
   if named(words, room_named) is some(room) { return :walk(room) }
   :head(try named(words, direction_named))
+}
+
+// A line may begin with a room or a direction, in place of a verb.
+fn opening_destination(words: [Word]) -> Command? {
+  destination([try words.first_where(word => not word.name.is_empty())])
 }

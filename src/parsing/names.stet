@@ -3,26 +3,26 @@ import ../actions { Action }
 import ../hour { Guest, Item, Secret }
 import ../nouns { guest_named, item_named, secret_named }
 import ./confusion { Confusion }
-import ./words { bare }
+import ./words { Word }
 
-pub spec fn keeps_to_names(chosen: Action, verb: Str, words: [Text]) -> Bool {
+pub spec fn keeps_to_names(chosen: Action, verb: Str, words: [Word]) -> Bool {
   :get(item) | :use(item) | :give(item, _) = chosen else return true
   is_the_thing = match verb {
     "mop" | "wipe" => item is :towel
     "ice" | "chill" => item is :ice
     "feed" if item is :sausage | :dog => item is :sausage
-    else => any word in words { item_named(word) == item }
+    else => any word in words { item_named(word.name) == item }
   }
 
   // Any name but the thing's own is a guest's. TAKE ignores guests, and the rest have just one.
   is_the_thing
     and (every word in words {
-      if item_named(word) != item {
-        item_named(word) is none | some(:dog)
-          and (chosen is :get(_) or whom(word) is none or whom(word) == receiver(chosen))
+      if item_named(word.name) != item {
+        item_named(word.name) is none | some(:dog)
+          and (chosen is :get(_) or whom(word.name) is none or whom(word.name) == receiver(chosen))
       }
     })
-    and (receiver(chosen) is none or any word in words { whom(word) == receiver(chosen) })
+    and (receiver(chosen) is none or any word in words { whom(word.name) == receiver(chosen) })
 }
 
 spec fn whom(word: Str) -> Guest? {
@@ -34,33 +34,34 @@ spec fn receiver(chosen: Action) -> Guest? {
 }
 
 // Admiral can be given as well as given to, so he's the thing only if nothing else is.
-pub fn thing(words: [Text]) -> Item? {
+pub fn thing(words: [Word]) -> Item? {
   claim if succeeds {
-    (result is none or any word in words { item_named(word) == result }) and every word in words {
-      item_named(word) is none
-        or item_named(word) == result
-        or (item_named(word) is some(:dog) and result is not none)
-    }
+    (result is none or any word in words { item_named(word.name) == result })
+      and every word in words {
+        item_named(word.name) is none
+          or item_named(word.name) == result
+          or (item_named(word.name) is some(:dog) and result is not none)
+      }
   }
 
-  items = words.filter_map(word => item_named(word))
+  items = words.filter_map(word => item_named(word.name))
   sole(items.filter(item => item is not :dog)) else items.first()
 }
 
 // Unless Admiral is the item, he's a guest by any of his names.
-pub fn recipient(words: [Text], item: Item?) -> Guest? {
+pub fn recipient(words: [Word], item: Item?) -> Guest? {
   claim if succeeds {
-    (result is none or any word in words { whom(word) == result }) and every word in words {
-      whom(word) is none
-        or whom(word) == result
-        or (item is some(:dog) and item_named(word) == item)
+    (result is none or any word in words { whom(word.name) == result }) and every word in words {
+      whom(word.name) is none
+        or whom(word.name) == result
+        or (item is some(:dog) and item_named(word.name) == item)
     }
   }
 
-  sole(words.filter_map(word => match (item_named(word), item) {
+  sole(words.filter_map(word => match (item_named(word.name), item) {
     (some(:dog), some(:dog)) => none
     (some(:dog), _) => Guest.admiral
-    else => guest_named(word)
+    else => guest_named(word.name)
   }))
 }
 
@@ -71,29 +72,31 @@ fn sole<T: Copy + Equal>(meanings: [T]) -> T? {
   first
 }
 
-pub fn guest(words: [Text]) -> Guest { named(words, guest_named) else fail Confusion.whom }
+pub fn guest(words: [Word]) -> Guest { named(words, guest_named) else fail Confusion.whom }
 
 // "love" is too common a word to count if a secret is named outright.
-pub fn secret(words: [Text]) -> Secret {
+pub fn secret(words: [Word]) -> Secret {
   if named(words, secret_named) is some(first) { return first }
-  if words.has("love") { :letter } else { fail Confusion.which_secret }
+  if has_name(words, "love") { :letter } else { fail Confusion.which_secret }
 }
 
-// Drops the guests' names, along with any punctuation that stands beside them.
-pub fn without_guests(words: [Text]) -> List<Text> {
+// Drops each guest's name, such as "the best man", with any punctuation that stands beside it.
+pub fn without_guests(words: [Word]) -> List<Word> {
   words
-    .chunks_by(word => bare(word).is_empty() or names_guest(bare(word)))
-    .filter(run => not run.any(word => names_guest(bare(word))))
+    .chunks_by(word => word.name.is_empty() or is_part_of_guest_name(word))
+    .filter(run => not run.any(word => is_part_of_guest_name(word)))
     .flat_map(run => copy run)
 }
 
-fn names_guest(word: Str) -> Bool {
-  word is "the" | "best" | "flower" or guest_named(word) is not none
+fn is_part_of_guest_name(word: Word) -> Bool {
+  word.name is "the" | "best" | "flower" or guest_named(word.name) is not none
 }
 
-pub fn named<T: Copy>(words: [Text], meaning: fn(Str) -> T?) -> T? {
+pub fn has_name(words: [Word], name: Str) -> Bool { words.any(word => word.name == name) }
+
+pub fn named<T: Copy>(words: [Word], meaning: fn(Str) -> T?) -> T? {
   for word in words {
-    if meaning(word) is some(found) { return found }
+    if meaning(word.name) is some(found) { return found }
   }
 
   none

@@ -1,23 +1,27 @@
-// Splits a typed line into words.
+// Splits a typed line into words. This is the one place that deals with punctuation.
 import unicode
 
-const punctuation = ascii_set(".,!?\"'")
+// Punctuation means nothing around a name, but it can be part of a time or a number, as in "-5".
+pub data Word {
+  text: Str,  // without the punctuation of a sentence, for verbs, times and numbers
+  name: Str,  // without any punctuation around it, and so empty if that's all there was
+}
 
-pub fn words_of(line: Str) -> List<Text> {
-  line.lower_ascii().words().map(word => {
-    is_fraction = word.bytes is ['.', '0'..='9', ..]
-    Text(if is_fraction { word } else { word.trim_chars(punctuation) })
+const sentence_punctuation = ascii_set(".,!?\"'")
+
+pub fn words_of(line: Str) -> List<Word> {
+  line.words().map(typed => {
+    is_fraction = typed.bytes is ['.', '0'..='9', ..]
+    Word {
+      text: if is_fraction { typed } else { typed.trim_chars(sentence_punctuation) },
+      name: unicode.trim_where(typed, c => unicode.category(c).label.starts_with("P")),
+    }
   })
 }
+
+pub fn texts_of(words: [Word]) -> List<Str> { words.map(word => word.text) }
 
 // A word that's all punctuation is dropped, so that "quit ..." has nothing after its verb.
-pub fn unpunctuated(words: [Text]) -> List<Text> {
-  words.filter_map(word => {
-    trimmed = bare(word)
-    if trimmed.is_empty() { none } else { Text(trimmed) }
-  })
-}
-
-pub fn bare(word: Str) -> Str {
-  unicode.trim_where(word, c => unicode.category(c).label.starts_with("P"))
+pub fn names_of(words: [Word]) -> List<Str> {
+  words.filter_map(word => if word.name.is_empty() { none } else { word.name })
 }
