@@ -2,7 +2,7 @@
 import ./actions { Action, Deed }
 import ./hour { Secret }
 import ./house { Room }
-import ./minutes { Minute, four_o_clock }
+import ./minutes { Minute }
 import ./turns { Sight, Turn }
 
 pub data Spot { minute: Minute, room: Room }
@@ -33,13 +33,10 @@ pub data DeedReport {
   last_time: Deed?,  // how the same action last turned out, if that was different
 }
 
-fn DeedReport.is_news(self) -> Bool { @is_new or @last_time is not none }
-
 // What there is to tell about one minute.
 pub data Report {
   spot: Spot,
-  has_entered: Bool,               // the caterer has just walked in, or woken
-  has_moved_untold: Bool = false,  // the caterer came here in minutes that a quiet replay skipped
+  has_entered: Bool,  // the caterer has just walked in, or woken
   is_new_room: Bool,
   is_new_spot: Bool,  // the caterer has never stood in this room at this minute
   deed: DeedReport?,
@@ -51,76 +48,6 @@ pub data Report {
 }
 
 pub fn Report.has_new_story(self) -> Bool { @new.any(sight => sight.is_story()) }
-
-// Leaves out what the player has read before, unless it differs from last time or is what becomes
-// of the tower. A new spot loses nothing, since a later loop may recall it. Returns none if that
-// leaves nothing to tell.
-pub fn Report.abridged(self) -> Report? {
-  // No difference is lost, and nothing that's seen, done or learned for the first time.
-  claim if result is some(kept) {
-    identical(kept, Report { ..self, deed: kept.deed, appeared: kept.appeared })
-  }
-
-  claim if @deed is some(told) and (@is_new_spot or told.is_new or told.last_time is not none) {
-    result?.deed == told
-  } else {
-    result?.deed is none
-  }
-
-  claim if result is some(kept) {
-    every sight: Sight {
-      kept.appeared.has(sight)
-        == (@appeared.has(sight)
-          and (@is_new_spot or @spot.minute == 60 or @new.has(sight) or @changes.gained.has(sight)))
-    }
-  }
-
-  // A minute is skipped just when it's before four, and all of it is familiar and unchanged. A new
-  // spot is skipped only if nothing happened there.
-  claim (result is none)
-    == (@spot.minute < 60
-      and @changes == Changes {}
-      and @new.is_empty()
-      and @learned.is_empty()
-      and not @is_new_room
-      and (not @is_new_spot or (not @has_entered and @deed is none and @appeared.is_empty()))
-      and (@deed is none or (@deed is some(told) and not told.is_new and told.last_time is none)))
-
-  if @is_new_spot and (@has_entered or @deed is not none or not @appeared.is_empty()) {
-    return self
-  }
-
-  is_finale = @spot.minute == four_o_clock
-  deed = if @deed is some(told) and told.is_news() { @deed } else { none }
-  is_familiar = not @is_new_room and @new.is_empty() and @learned.is_empty()
-  if not is_finale and is_familiar and @changes.is_empty() and deed is none { return none }
-
-  appeared = @appeared.filter(sight => is_finale or @new.has(sight) or @changes.gained.has(sight))
-  Report { ..self, deed, appeared }
-}
-
-// The minutes that a quiet replay tells, if it began in `start`.
-pub fn quiet_account(reports: [Report], start: Room) -> List<Report> {
-  // It has each abridged report, in order.
-  spec kept = reports.filter_map(report => report.abridged())
-  claim result.size == kept.size and every at, told in result {
-    identical(told, Report { ..kept[at], has_moved_untold: told.has_moved_untold })
-  }
-
-  // The room never changes between two of them unless the second says so, one way or the other.
-  claim every at, told in result {
-    last_room = if at == 0 { start } else { result[at - 1].spot.room }
-    told.has_moved_untold == (told.spot.room != last_room and not told.has_entered)
-  }
-
-  var account = reports.filter_map(report => report.abridged()), room = start
-  for edit report in account {
-    report.has_moved_untold = report.spot.room != room and not report.has_entered
-    room = report.spot.room
-  }
-
-  account
-}
 
 // How a spot differs from last time.
 pub data Changes { gained: List<Sight> = [], missing: List<Sight> = [] }

@@ -17,10 +17,17 @@ table Mark | symbol: Str {
 
 data Paragraph { mark: Mark, text: Text }
 
-pub fn narrate(edit page: Page, report: Report) {
+// How a minute says where it is.
+type Heading =
+  | unsaid
+  | reminder(Text)  // has a line of its own, ahead of any action
+  | arrival(Text)   // begins the account of what's in view
+
+// `has_moved_untold` says that a quiet replay skipped the walk to this room.
+pub fn narrate(edit page: Page, report: Report, has_moved_untold: Bool = false) {
   is_set_apart = report.has_new_story()
   if is_set_apart { page.blank() }
-  for index, paragraph in paragraphs(report) {
+  for index, paragraph in paragraphs(report, heading(report, has_moved_untold)) {
     time = if index == 0 { clock_time(report.spot.minute) } else { "" }
     page.hang("{time.pad_end(4)} {paragraph.mark.symbol} ", paragraph.text)
   }
@@ -28,12 +35,9 @@ pub fn narrate(edit page: Page, report: Report) {
   if is_set_apart { page.blank() }
 }
 
-fn paragraphs(report: Report) -> List<Paragraph> {
+fn paragraphs(report: Report, place: Heading) -> List<Paragraph> {
   var told = List<Paragraph>()
-  if report.has_moved_untold and report.spot.minute < four_o_clock {
-    told.push(Paragraph { mark: :plain, text: "The {report.spot.room.name}." })
-  }
-
+  if place is :reminder(text) { told.push(Paragraph { mark: :plain, text }) }
   if report.deed is some(deed) { told.append(deed_paragraphs(deed)) }
 
   unchanged = report.appeared.filter(sight => {
@@ -41,7 +45,7 @@ fn paragraphs(report: Report) -> List<Paragraph> {
       and (report.has_entered or not is_left_by_event(report, sight))
   })
 
-  told.append(describe(report, unchanged, :plain, heading(report)))
+  told.append(describe(report, unchanged, :plain, opening(report, place)))
   told.append(change_paragraphs(report))
   for secret in report.learned {
     told.push(Paragraph { mark: :plain, text: "[A secret: {secret_words(secret)}]" })
@@ -66,15 +70,23 @@ fn deed_paragraphs(report: DeedReport) -> List<Paragraph> {
   told
 }
 
-fn heading(report: Report) -> Text {
-  room = report.spot.room
-  arrival: Text = if report.spot.minute == four_o_clock {
-    if report.has_entered { "The gong. You run for the ballroom." } else { "The gong." }
-  } else {
-    if report.has_entered { "The {room.name}." } else { "" }
+// At four, the gong stands for the room's name.
+fn heading(report: Report, has_moved_untold: Bool) -> Heading {
+  if report.spot.minute == four_o_clock {
+    return :arrival(
+      if report.has_entered { "The gong. You run for the ballroom." } else { "The gong." }
+    )
   }
 
-  if report.is_new_room { "{arrival} {room_description(room)}" } else { arrival }
+  if not report.has_entered and not has_moved_untold { return :unsaid }
+  name = "The {report.spot.room.name}."
+  if report.has_entered { :arrival(name) } else { :reminder(name) }
+}
+
+// What comes before the guests, events and props.
+fn opening(report: Report, place: Heading) -> Text {
+  arrival: Str = if place is :arrival(text) { text } else { "" }
+  if report.is_new_room { "{arrival} {room_description(report.spot.room)}" } else { arrival }
 }
 
 fn change_paragraphs(report: Report) -> List<Paragraph> {
@@ -103,11 +115,11 @@ fn recollection(sight: Sight) -> Text {
 }
 
 // Each new story gets a paragraph, and everything else shares one with its neighbors.
-fn describe(report: Report, sights: [Sight], mark: Mark, opening: Str) -> List<Paragraph> {
+fn describe(report: Report, sights: [Sight], mark: Mark, first: Str) -> List<Paragraph> {
   stories = sights.filter(sight => sight.is_story())
   familiar = stories.filter(story => not report.new.has(story))
   var sentences = comings_and_goings(report, sights)
-  sentences.insert(0, opening)
+  sentences.insert(0, first)
   if not familiar.is_empty() {
     sentences.push(in_brief(familiar.map(story => sight_words(story).phrase), mark))
   }

@@ -9,13 +9,14 @@ import ./hour { Guest, Hour }
 import ./house { Room }
 import ./looking
 import ./minutes { Minute, clock_time, four_o_clock }
-import ./narrator { Report, quiet_account }
+import ./narrator { Report }
 import ./notebook
 import ./page { Page }
 import ./parsing/confusion { Confusion }
 import ./parsing/loops { Account }
 import ./parsing/times { Span }
 import ./prose { narrate }
+import ./quiet { quiet_account }
 import ./story/frame
 import ./story/refusal_words { refusal_words }
 import ./story/step_words {
@@ -402,7 +403,10 @@ fn Session.tell_retraced(
   match account {
     :full => for report in reports { narrate(edit @page, report) }
     :quiet => {
-      for report in quiet_account(reports, start) { narrate(edit @page, report) }
+      for told in quiet_account(reports, start) {
+        narrate(edit @page, told.report, told.has_moved_untold)
+      }
+
       @page.blank()
       if not @game.hour.is_over() { looking.look_around(edit @page, @game.hour) }
     }
