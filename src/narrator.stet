@@ -213,7 +213,10 @@ pub fn Narrator.witness(edit self, action: Action, turn: Turn) -> Report {
   has_entered = @stay.room != spot.room
   if has_entered { @stay = Stay {} }
   changes = if @memory.views.get(spot) is some(last) {
-    Changes { gained: extras(turn.sights, last), missing: extras(last, turn.sights) }
+    Changes {
+      gained: sights_only_in(turn.sights, last),
+      missing: sights_only_in(last, turn.sights),
+    }
   } else {
     @stay.changes.still_true(turn.sights)
   }
@@ -225,7 +228,7 @@ pub fn Narrator.witness(edit self, action: Action, turn: Turn) -> Report {
     is_new_spot: not @memory.views.has(spot),
     deed: turn.deed.map(deed => @memory.judge(occasion, deed)),
     sights: turn.sights,
-    appeared: without(turn.sights, @stay.sights),
+    appeared: turn.sights.filter(sight => not @stay.sights.has(sight)),
     new: turn.sights.filter(sight => not @memory.seen.has(sight)),
     changes: Changes {
       gained: untold(changes.gained, @stay.changes.gained),
@@ -241,12 +244,8 @@ pub fn Narrator.witness(edit self, action: Action, turn: Turn) -> Report {
   report
 }
 
-fn without(sights: [Sight], others: [Sight]) -> List<Sight> {
-  sights.filter(sight => not others.has(sight))
-}
-
 // What one view of a spot has, and another lacks. A win and a fall differ only in their events.
-fn extras(view: [Sight], other: [Sight]) -> List<Sight> {
+fn sights_only_in(view: [Sight], other: [Sight]) -> List<Sight> {
   ends_alike = view.has(:tower_stands) == other.has(:tower_stands)
   view.filter(sight => not other.has(sight) and (ends_alike or not sight.is_lasting()))
 }

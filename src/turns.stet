@@ -197,6 +197,7 @@ fn view(before: Hour, hour: Hour, scenes: [Scene]) -> List<Sight> {
 }
 
 fn finale(hour: Hour) -> List<Sight> {
+  // This repeats `take_turn`'s claim on a win, which is very slow to prove without it.
   claim every sight: Sight {
     if fall(hour) is none and sight is :guest(_) | :prop(_) {
       result.has(sight)
