@@ -12,6 +12,15 @@ pub type Action =
   | tell(Guest, Secret)
   | close_curtains
 
+// Actions count as the same if this makes them equal, as it does `use sausage` and `give sausage to
+// dog`. They then share a last time, and either one does an errand for the other.
+pub fn Action.canonical(self) -> Action {
+  if self is :give(item, _) { :use(item) } else { self }
+}
+
+// An action, and the room that it was begun in. A loop has one for each minute.
+pub data Step { room: Room, action: Action }
+
 // Why an action is impossible.
 pub type Refusal =
   | hour_is_over

@@ -1,10 +1,8 @@
 // What a redo does next. Its `plan` has an earlier loop's step for each minute, and `taken` has the
 // present loop's, so the size of `taken` is the time.
-import ./actions { Action }
-import ./game { Step }
+import ./actions { Action, Step }
 import ./house { Room }
 import ./minutes { Minute, four_o_clock }
-import ./narrator { as_remembered }
 
 spec fn is_alike(one: Action, other: Action) -> Bool {
   :use(item) | :give(item, _) = one else return one == other
@@ -79,7 +77,7 @@ pub fn has_errand_at(steps: [Step], minute: Int) -> Bool {
 fn times_taken(steps: [Step], action: Action) -> Int {
   claim result == tally(steps, action)
 
-  steps.count(step => as_remembered(step.action) == as_remembered(action))
+  steps.count(step => step.action.canonical() == action.canonical())
 }
 
 // An action that has been taken twice has done the plan's first two errands with that action.

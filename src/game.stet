@@ -1,14 +1,10 @@
 // The loops: the hour that's being lived, the steps taken in each, and what's remembered.
-import ./actions { Action, Refusal, attempt }
+import ./actions { Action, Refusal, Step, attempt }
 import ./errands { is_next_errand, keeps_to_plan, next_move, owes_none_before }
 import ./hour { Hour, Secret }
-import ./house { Room }
 import ./minutes { Minute }
 import ./narrator { Narrator, Report, Spot }
 import ./turns { Sight, Turn, opening_sights, take_turn }
-
-// An action, and the room that it was begun in. A loop has one for each minute.
-pub data Step { room: Room, action: Action }
 
 pub data ErrandId { loop_number: Int, minute: Int }
 

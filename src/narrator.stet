@@ -22,11 +22,6 @@ pub data Memory {
 
 pub fn Memory.knows(self, secret: Secret) -> Bool { @seen.any(sight => sight.reveals(secret)) }
 
-// `use sausage` and `give sausage to dog` do the same thing, so they share a last time.
-pub fn as_remembered(action: Action) -> Action {
-  if action is :give(item, _) { :use(item) } else { action }
-}
-
 pub data DeedReport {
   deed: Deed,
   is_new: Bool,
@@ -88,7 +83,7 @@ spec fn is_only_in(view: [Sight], other: [Sight], sight: Sight) -> Bool {
 // away.
 spec fn occasion_of(stay: Stay, action: Action, turn: Turn) -> Occasion {
   room = stay.room else turn.hour.room
-  Occasion { action: as_remembered(action), room, minute: turn.hour.minute }
+  Occasion { action: action.canonical(), room, minute: turn.hour.minute }
 }
 
 pub fn Narrator.witness(edit self, action: Action, turn: Turn) -> Report {
@@ -171,7 +166,7 @@ pub fn Narrator.witness(edit self, action: Action, turn: Turn) -> Report {
   claim result.deed?.deed == turn.deed
   claim if result.deed is some(told) {
     last = (old @memory.occasions).get(occasion_of(old @stay, action, turn))
-      else (old @memory.outcomes).get(as_remembered(action))
+      else (old @memory.outcomes).get(action.canonical())
     told.is_new == not (old @memory.done).has(told.deed)
       and (if last == told.deed { told.last_time is none } else { told.last_time == last })
   }
@@ -182,7 +177,7 @@ pub fn Narrator.witness(edit self, action: Action, turn: Turn) -> Report {
 
   // This deed becomes "last time" for its own action and occasion, and for no other.
   claim every other: Action {
-    if other == as_remembered(action) and turn.deed is not none {
+    if other == action.canonical() and turn.deed is not none {
       @memory.outcomes.get(other) == turn.deed
     } else {
       @memory.outcomes.get(other) == (old @memory.outcomes).get(other)
@@ -209,7 +204,7 @@ pub fn Narrator.witness(edit self, action: Action, turn: Turn) -> Report {
 
   spot = Spot { minute: turn.hour.minute, room: turn.hour.room }
   began_in = @stay.room else spot.room
-  occasion = Occasion { action: as_remembered(action), room: began_in, minute: spot.minute }
+  occasion = Occasion { action: action.canonical(), room: began_in, minute: spot.minute }
   has_entered = @stay.room != spot.room
   if has_entered { @stay = Stay {} }
   changes = if @memory.views.get(spot) is some(last) {

@@ -1,5 +1,5 @@
 // The commands that consult the caterer's memory, which take no time.
-import ./game { Step }
+import ./actions { Step }
 import ./hour { Secret }
 import ./minutes { clock_time }
 import ./endings { Fall }

@@ -1,10 +1,9 @@
 // Types commands at random, and holds each whole reply against a plain model of the game. The model
 // shares the rules of a single minute with the game, and none of its loops, memory or commands.
 import random
-import ./actions { Action, Refusal }
+import ./actions { Action, Refusal, Step }
 import ./commands { Command }
 import ./endings { Fate }
-import ./game { Step }
 import ./hour { Guest, Hour }
 import ./house { Direction, Room }
 import ./looking { look_around }

@@ -1,5 +1,5 @@
 // REDO, which catches up on an earlier loop's errands, and its WITHOUT.
-import ../game { Step }
+import ../actions { Step }
 import ../story/deed_words { deed_words }
 import ../story/frame
 import ../testing/scripts {

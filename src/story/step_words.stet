@@ -1,5 +1,5 @@
-import ../actions { Action }
-import ../game { Obstacle, Step }
+import ../actions { Action, Step }
+import ../game { Obstacle }
 import ../minutes { Minute, clock_time }
 import ./refusal_words { refusal_words }
 
