@@ -190,39 +190,40 @@ pub fn Game.act(edit self, action: Action) -> Report {
   report
 }
 
-// Why a step from an earlier loop can't be taken now.
-pub type Obstacle = wrong_room | refused(Refusal)
+// What came of a repeat or a redo.
+pub data Replay { reports: List<Report>, end: ReplayEnd }
 
-// Even a wait belongs to its room. Taken anywhere else, it wouldn't repeat the earlier hour.
-pub fn Game.obstacle(self, step: Step) -> Obstacle? {
-  if step.room != @hour.room { return :wrong_room }
-  :refused(try @refusal(step.action))
-}
-
-pub data Replay { reports: List<Report>, obstacle: Obstacle? }
+// Why a replay ended. A step that can't be taken is named by its time in the earlier loop.
+pub type ReplayEnd =
+  | out_of_time
+  | nothing_left
+  | wrong_room(Minute)  // A redo never ends so, since it walks to the room.
+  | refused(Minute, Refusal)
 
 // Takes an earlier loop's steps, from the present minute until `end`.
-pub fn Game.replay(edit self, script: [Step], end: Minute) -> Replay {
-  require @hour.minute <= end <= script.size
+pub fn Game.repeat(edit self, script: [Step], end: Minute) -> Replay {
+  require @hour.minute <= min(end, script.size)
 
   // It takes the script's steps and no others, and never tries an impossible one.
   claim succeeds
-  claim old @hour.minute <= @hour.minute <= end
+  claim old @hour.minute <= @hour.minute <= min(end, script.size)
   claim @steps == old @steps + script[old @hour.minute..@hour.minute]
 
-  // It only stops early at a step that's impossible.
+  // It only ends early at a step that's impossible, or with nothing left of the script.
   claim if succeeds {
-    if @hour.minute == end {
-      result.obstacle is none
-    } else {
-      step = script[@hour.minute]
-      result.obstacle is not none and (step.room != @hour.room or @refusal(step.action) is not none)
+    (result.end is :out_of_time) == (@hour.minute == end) and match result.end {
+      :out_of_time => true
+      :nothing_left => @hour.minute == script.size
+      :wrong_room(time) =>
+        time == @hour.minute and time < script.size and script[time].room != @hour.room
+      :refused(time, refusal) =>
+        time == @hour.minute and time < script.size and @refusal(script[time].action) == refusal
     }
   }
 
   // One that begins at three is never stopped, nor is one that has only been paused.
   claim if (old @earlier_loops).has(script) and old @steps == script[..old @hour.minute] {
-    @hour.minute == end
+    @hour.minute == min(end, script.size)
   }
 
   // Each step that it takes has its report, in order, just as if the player had typed it.
@@ -249,12 +250,19 @@ pub fn Game.replay(edit self, script: [Step], end: Minute) -> Replay {
       and identical(told.narrator, @narrator)
       and identical(told.reports, reports)
 
-    step = script[@hour.minute]
-    if @obstacle(step) is some(obstacle) { return Replay { reports, obstacle } }
+    now = @hour.minute
+    step = script.get(now) else return Replay { reports, end: :nothing_left }
+
+    // Even a wait belongs to its room. Taken anywhere else, it wouldn't repeat the earlier hour.
+    if step.room != @hour.room { return Replay { reports, end: :wrong_room(now) } }
+    if @refusal(step.action) is some(refusal) {
+      return Replay { reports, end: :refused(now, refusal) }
+    }
+
     reports.push(@act(step.action))
   }
 
-  Replay { reports, obstacle: none }
+  Replay { reports, end: :out_of_time }
 }
 
 pub fn Game.leave_out(edit self, loop_number: Int, times: [Minute]) {
@@ -289,13 +297,8 @@ pub fn Game.plan(self, loop_number: Int) -> List<Step> {
   plan
 }
 
-// Why a redo ended. An errand that was refused is named by its time in the earlier loop.
-pub type RedoEnd = out_of_time | nothing_left | refused(Minute, Refusal)
-
-pub data Redo { reports: List<Report>, end: RedoEnd }
-
 // Runs the plan's errands as they fall due, and otherwise follows its route, until `end`.
-pub fn Game.redo(edit self, plan: [Step], end: Minute) -> Redo {
+pub fn Game.redo(edit self, plan: [Step], end: Minute) -> Replay {
   require @hour.minute <= end
 
   claim succeeds
@@ -312,13 +315,14 @@ pub fn Game.redo(edit self, plan: [Step], end: Minute) -> Redo {
     (result.end is :out_of_time) == (@hour.minute == end) and match result.end {
       :out_of_time => true
       :nothing_left => plan.size <= @hour.minute and owes_none_before(plan, @steps, plan.size)
+      :wrong_room(_) => false
       :refused(due, refusal) => is_next_errand(plan, @steps, due)
         and plan[due].room == @hour.room
         and @refusal(plan[due].action) == refusal
     }
   }
 
-  // From three, with nothing left out, it takes the very steps that a replay does.
+  // From three, with nothing left out, it takes the very steps that a repeat does.
   claim if old @hour.minute == 0 and (old @earlier_loops).has(plan) {
     @steps == plan[..min(end, plan.size)]
   }
@@ -342,17 +346,17 @@ pub fn Game.redo(edit self, plan: [Step], end: Minute) -> Redo {
     }
 
     action = match next_move(plan, @steps, @hour.room) {
-      :errand(due) if @refusal(plan[due].action) is some(refusal) => return Redo {
+      :errand(due) if @refusal(plan[due].action) is some(refusal) => return Replay {
         reports,
         end: :refused(due, refusal),
       }
       :errand(due) => plan[due].action
       :travel(walk_or_wait) => walk_or_wait
-      :nothing_left => return Redo { reports, end: :nothing_left }
+      :nothing_left => return Replay { reports, end: :nothing_left }
     }
 
     reports.push(@act(action))
   }
 
-  Redo { reports, end: :out_of_time }
+  Replay { reports, end: :out_of_time }
 }

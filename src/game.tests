@@ -20,7 +20,7 @@ test "waking twice in a row is one loop" {
   expect game.loop_number() == 1
 }
 
-test "a replay stops at a guest who has been sent elsewhere" {
+test "a repeat stops at a guest who has been sent elsewhere" {
   var game = Game()
   for action in [Action.wait, :get(:towel), :talk(:pip), :go(:garden), :go(:terrace)] {
     _ = game.act(action)
@@ -29,6 +29,6 @@ test "a replay stops at a guest who has been sent elsewhere" {
   while game.hour.minute < 20 { _ = game.act(:wait) }
   _ = game.wake()
   _ = game.act(:tell(:pip, :knight))
-  expect game.replay(game.earlier_loops[0], 20).obstacle == :refused(:guest_absent(:pip))
+  expect game.repeat(game.earlier_loops[0], 20).end == :refused(2, :guest_absent(:pip))
   expect game.hour.minute == 2 and game.hour.is_carrying(:towel)
 }

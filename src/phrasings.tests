@@ -32,7 +32,7 @@ test "a wait or a follow is only given a span that its line plainly asks for" {
   expect misread == []
 }
 
-test "a replay is only given a loop and an end that its line plainly asks for" {
+test "a repeat is only given a loop and an end that its line plainly asks for" {
   misread = lines_from("repeat", words_of_time).filter(line => {
     command = parse(line) catch _ { return false }
     :repeat(chosen, end, :full) = command else return true

@@ -13,7 +13,7 @@ fn choose(game: Game, edit rng: random.Rng) -> Action {
   if game.earlier_loops.last() is some(script) and rng.below(10) > 0 {
     step = script[game.hour.minute]
     if step.room != game.hour.room { return :go(game.hour.room.toward(step.room)) }
-    if game.obstacle(step) is none { return step.action }
+    if game.refusal(step.action) is none { return step.action }
   }
 
   possible = every_action().filter(action => game.refusal(action) is none)
@@ -35,7 +35,7 @@ test "every difference is printed, and only what's new is printed in full" (seed
   }
 }
 
-test "a loop replayed from three o'clock ends the same, with nothing new to see" (seed: u64) {
+test "a loop repeated from three o'clock ends the same, with nothing new to see" (seed: u64) {
   var rng = random.new(seed), game = Game()
   for _ in 0..3 {
     _ = game.wake()
@@ -44,8 +44,8 @@ test "a loop replayed from three o'clock ends the same, with nothing new to see"
     script = game.steps
 
     _ = game.wake()
-    replay = game.replay(script, 60)
-    expect replay.obstacle is none and game.hour == ending
+    replay = game.repeat(script, 60)
+    expect replay.end is :out_of_time and game.hour == ending
     expect replay.reports.size == 60
     expect replay.reports.all(report => report.new.is_empty() and report.changes.is_empty())
     for report in replay.reports {

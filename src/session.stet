@@ -19,9 +19,7 @@ import ./prose { narrate }
 import ./quiet { quiet_account }
 import ./story/frame
 import ./story/refusal_words { refusal_words }
-import ./story/step_words {
-  given_up_words, no_errand_words, ran_out_words, stop_words, undone_words,
-}
+import ./story/step_words { early_end_words, given_up_words, no_errand_words, undone_words }
 import ./turns { step_after }
 
 // A plain `wait` or `follow` gives up after this many minutes, so that a quiet room or a familiar
@@ -306,14 +304,9 @@ fn Session.repeat(edit self, loop_number: Int, chosen_end: Minute?, account: Acc
   }
 
   start = @game.hour.room
-  replay = @game.replay(script, min(end, script.size))
+  replay = @game.repeat(script, end)
   @tell_retraced(loop_number, start, replay.reports, account)
-  now = @game.hour.minute
-  if replay.obstacle is some(obstacle) {
-    @page.say(stop_words(loop_number, now, script[now], obstacle))
-  } else if now < end {
-    @page.say(ran_out_words(loop_number, script.size))
-  }
+  if early_end_words(loop_number, script, replay.end) is some(reason) { @page.say(reason) }
 }
 
 fn Session.redo(
@@ -364,23 +357,20 @@ fn Session.redo(
   @game.leave_out(loop_number, without)
   plan = @game.plan(loop_number)
   start = @game.hour.room
-  redo = @game.redo(plan, end)
-  @tell_retraced(loop_number, start, redo.reports, account)
-  match redo.end {
-    :refused(due, refusal) => @page.say(stop_words(loop_number, due, plan[due], :refused(refusal)))
-    :nothing_left => @page.say(ran_out_words(loop_number, plan.size))
-    :out_of_time => {
-      undone = undone_before(plan, @game.steps, end)
-      if not undone.is_empty() { @page.say(undone_words(loop_number, undone)) }
-    }
+  replay = @game.redo(plan, end)
+  @tell_retraced(loop_number, start, replay.reports, account)
+  if early_end_words(loop_number, plan, replay.end) is some(reason) {
+    @page.say(reason)
+  } else {
+    undone = undone_before(plan, @game.steps, end)
+    if not undone.is_empty() { @page.say(undone_words(loop_number, undone)) }
   }
 }
 
 // These two are for claims, which can't edit a game themselves. Neither is told the account.
 fn after_repeat(game: Game, loop_number: Int, chosen_end: Minute?) -> Game {
-  script = game.earlier_loops[loop_number - 1]
   var after = copy game
-  _ = after.replay(script, min(chosen_end else 60, script.size)) catch _ { return game }
+  _ = after.repeat(game.earlier_loops[loop_number - 1], chosen_end else 60) catch _ { return game }
   after
 }
 

@@ -16,7 +16,7 @@ test "FOUR is a time only straight after UNTIL, TILL or TO" {
   expect reply("{line}; wait until four").ends_with("-- 3:00 in the kitchen, loop 2 --")
 }
 
-test "FOUR ends a replay only straight after UNTIL, TILL or TO" {
+test "FOUR ends a repeat only straight after UNTIL, TILL or TO" {
   advice = "Try REPEAT, REPEAT UNTIL 3:20, or REPEAT LOOP 2 UNTIL 3:20."
   script = "wait until four; {each("repeat four", "repeat 1 four", "repeat loop 1 four")}"
   expect reply(script) == "{advice} -- 3:00 in the kitchen, loop 2 --"

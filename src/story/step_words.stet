@@ -1,5 +1,5 @@
 import ../actions { Action, Step }
-import ../game { Obstacle }
+import ../game { ReplayEnd }
 import ../minutes { Minute, clock_time }
 import ./refusal_words { refusal_words }
 
@@ -15,23 +15,24 @@ pub table action_words(action: Action) -> Text {
   :close_curtains      => "closed the curtains"
 }
 
-table obstacle_words(obstacle: Obstacle, step: Step) -> Text {
-  :wrong_room       | _ => "you were {step.room.as_place()}, and now you aren't."
-  :refused(refusal) | _ => "you {action_words(step.action)}. {refusal_words(refusal)}"
+// Why a replay of these steps ended before its time. Returns none if it didn't.
+pub fn early_end_words(loop_number: Int, steps: [Step], end: ReplayEnd) -> Text? {
+  match end {
+    :out_of_time => none
+    :nothing_left => "That's all there is. {given_up_words(loop_number, steps.size)}"
+    :wrong_room(time) =>
+      stop_words(loop_number, time, "were {steps[time].room.as_place()}, and now you aren't.")
+    :refused(time, refusal) =>
+      stop_words(loop_number, time, "{action_words(steps[time].action)}. {refusal_words(refusal)}")
+  }
 }
 
-// `minute` is when the step was taken in the earlier loop.
-pub fn stop_words(loop_number: Int, minute: Minute, step: Step, obstacle: Obstacle) -> Text {
-  reason = obstacle_words(obstacle, step)
-  "The replay stops. At {clock_time(minute)} in loop {loop_number} {reason}"
+fn stop_words(loop_number: Int, minute: Minute, reason: Str) -> Text {
+  "The replay stops. At {clock_time(minute)} in loop {loop_number} you {reason}"
 }
 
 pub fn given_up_words(loop_number: Int, minute: Minute) -> Text {
   "You gave up on loop {loop_number} at {clock_time(minute)}."
-}
-
-pub fn ran_out_words(loop_number: Int, minute: Minute) -> Text {
-  "That's all there is. {given_up_words(loop_number, minute)}"
 }
 
 pub fn undone_words(loop_number: Int, times: [Minute]) -> Text {
