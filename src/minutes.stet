@@ -2,6 +2,10 @@
 
 pub const four_o_clock = 60
 
+// A plain `wait` or `follow` gives up after this many minutes, so that a quiet room or a familiar
+// guest doesn't swallow the loop.
+pub const patience = 10
+
 // Minutes past three.
 pub type Minute = Int where 0 <= it <= four_o_clock
 

@@ -8,9 +8,10 @@ import ./hints { hint }
 import ./hour { Guest, Hour }
 import ./house { Room }
 import ./looking
-import ./minutes { Minute, clock_time, four_o_clock }
+import ./minutes { Minute, four_o_clock, patience }
 import ./narrator { Report }
 import ./notebook
+import ./objections { Objection }
 import ./page { Page }
 import ./parsing/confusion { Confusion }
 import ./parsing/loops { Account }
@@ -18,22 +19,16 @@ import ./parsing/times { Span }
 import ./prose { narrate }
 import ./quiet { quiet_account }
 import ./story/frame
+import ./story/objection_words { objection_words }
 import ./story/refusal_words { refusal_words }
-import ./story/step_words { early_end_words, given_up_words, no_errand_words, undone_words }
+import ./story/step_words { early_end_words, retracing_words, undone_words }
 import ./turns { step_after }
-
-// A plain `wait` or `follow` gives up after this many minutes, so that a quiet room or a familiar
-// guest doesn't swallow the loop.
-const patience = 10
 
 pub type Session {
   pub readonly game: Game,
   page: Page = Page {},
   pub readonly has_quit: Bool = false,
 }
-
-// A command that makes no sense just now.
-data Objection { message: Text }
 
 pub fn Session.new() -> Session { Session { game: Game() } }
 
@@ -62,7 +57,7 @@ pub fn Session.respond(edit self, line: Str) -> Page {
     match problem {
       Confusion(confusion) => @page.say(confusion.message)
       Refusal(refusal) => @page.say(refusal_words(refusal))
-      Objection(objection) => @page.say(objection.message)
+      Objection(objection) => @page.say(objection_words(objection))
     }
   }
 
@@ -72,9 +67,8 @@ pub fn Session.respond(edit self, line: Str) -> Page {
 // The last line stands in for a prompt, since only whole lines are printed.
 fn Session.finish_page(edit self) -> Page {
   if not @has_quit {
-    hour = @game.hour
     @page.blank()
-    @page.say("-- {clock_time(hour.minute)} {hour.room.as_place()}, loop {@game.loop_number()} --")
+    @page.say(frame.status(@game.hour, @game.loop_number()))
   }
 
   replace(edit @page, Page {})
@@ -144,8 +138,8 @@ fn Session.obey(edit self, command: Command) {
   match command {
     :act(action) => _ = @act(action)
     :walk(room) => @walk(room)
-    :head(direction) => @walk(@game.hour.room.neighbor(direction)
-      else fail Objection { message: "There's no way {direction}." })
+    :head(direction) =>
+      @walk(@game.hour.room.neighbor(direction) else fail Objection.no_way(direction))
     :wait(span) => @wait(span)
     :follow(guest, span) => @follow(guest, span)
     :repeat(chosen, end, account) => @repeat(@earlier_loop(chosen), end, account)
@@ -164,7 +158,7 @@ fn Session.obey(edit self, command: Command) {
     :hint => @page.say(hint(@game.narrator.memory))
     :help => for entry in frame.Help.all { @page.hang(entry.usage.pad_end(20), entry.meaning) }
     :quit => {
-      @page.say("You hang up your apron.")
+      @page.say(frame.farewell)
       @has_quit = true
     }
   }
@@ -187,10 +181,7 @@ fn Session.walk(edit self, goal: Room) {
       and (@game.hour.room == goal or @game.hour.minute == 60)
   }
 
-  if @game.hour.room == goal {
-    fail Objection { message: "You're {goal.as_place()} already." }
-  }
-
+  if @game.hour.room == goal { fail Objection.already_there(goal) }
   while @game.hour.room != goal {
     invariant @game.hour.minute + @game.hour.room.distance(goal)
       == old @game.hour.minute + (old @game.hour.room).distance(goal)
@@ -222,7 +213,7 @@ fn Session.wait(edit self, span: Span) {
     if span is :until_news and @page.lines.size > lines_before { return }
   }
 
-  if @page.lines.size == lines_before { @page.say("Time passes, and nothing else does.") }
+  if @page.lines.size == lines_before { @page.say(frame.nothing_happens) }
 }
 
 fn Session.follow(edit self, guest: Guest, span: Span) {
@@ -240,13 +231,13 @@ fn Session.follow(edit self, guest: Guest, span: Span) {
     @game.narrator.stay.sights.any(sight => sight is :leaving(who, _) and who == guest)
   if not (@game.hour.is_here(guest) or has_just_left) { fail Refusal.guest_absent(guest) }
 
-  @page.say("You keep close to {guest.title}.")
+  @page.say(frame.following(guest))
   while @game.hour.minute < end {
     report = @act(step_after(@game.hour, guest))
     if span is :until_news and report.has_new_story() { return }
   }
 
-  if span is :until_news and not @game.hour.is_over() { @page.say("Ten minutes have gone by.") }
+  if span is :until_news and not @game.hour.is_over() { @page.say(frame.out_of_patience) }
 }
 
 fn Session.end_of(self, span: Span) -> Minute {
@@ -256,19 +247,14 @@ fn Session.end_of(self, span: Span) -> Minute {
     :until_news => min(now + patience, four_o_clock)
     :minutes(count) => min(now + count, four_o_clock)
     :until(end) if end > now => end
-    :until(_) => fail Objection {
-      message: "It's {clock_time(now)} already. The only way back is to RESET.",
-    }
+    :until(_) => fail Objection.too_late(now)
   }
 }
 
 // The number of the loop that the player means, which is the last one unless they chose.
 fn Session.earlier_loop(self, chosen: Int?) -> Int {
   loop_number = chosen else @game.earlier_loops.size
-  if not 1 <= loop_number <= @game.earlier_loops.size {
-    fail Objection { message: "That isn't an hour that you've lived and left behind." }
-  }
-
+  if not 1 <= loop_number <= @game.earlier_loops.size { fail Objection.no_such_loop }
   loop_number
 }
 
@@ -299,9 +285,7 @@ fn Session.repeat(edit self, loop_number: Int, chosen_end: Minute?, account: Acc
 
   script = @game.earlier_loops[loop_number - 1]
   end = @end_of(:until(chosen_end else four_o_clock))
-  if script.size <= @game.hour.minute {
-    fail Objection { message: given_up_words(loop_number, script.size) }
-  }
+  if script.size <= @game.hour.minute { fail Objection.loop_given_up(loop_number, script.size) }
 
   start = @game.hour.room
   replay = @game.repeat(script, end)
@@ -350,7 +334,7 @@ fn Session.redo(
   end = @end_of(:until(chosen_end else four_o_clock))
   for time in without {
     if not has_errand_at(@game.earlier_loops[loop_number - 1], time) {
-      fail Objection { message: no_errand_words(loop_number, time) }
+      fail Objection.no_errand(loop_number, time)
     }
   }
 
@@ -389,7 +373,7 @@ fn Session.tell_retraced(
   account: Account,
 ) {
   if reports.is_empty() { return }
-  @page.say("You retrace loop {loop_number}.")
+  @page.say(retracing_words(loop_number))
   match account {
     :full => for report in reports { narrate(edit @page, report) }
     :quiet => {
@@ -406,10 +390,7 @@ fn Session.tell_retraced(
 }
 
 fn Session.reset(edit self) {
-  if @game.hour.minute == 0 {
-    fail Objection { message: "It's as three o'clock as it gets." }
-  }
-
+  if @game.hour.minute == 0 { fail Objection.already_three }
   if not @game.hour.is_over() {
     @page.say(frame.giving_up)
     @page.blank()

@@ -1,4 +1,7 @@
 // What's said between loops, and outside the story.
+import ../hour { Guest, Hour }
+import ../minutes { clock_time, patience }
+import ./words { capitalized, spelled }
 
 pub const title = "THE TOWER FALLS AT FOUR"
 
@@ -22,6 +25,15 @@ pub table waking(loop_number: Int) -> Str {
   else => "Three o'clock."
 }
 
+pub fn status(hour: Hour, loop_number: Int) -> Text {
+  "-- {clock_time(hour.minute)} {hour.room.as_place()}, loop {loop_number} --"
+}
+
+pub fn following(guest: Guest) -> Text { "You keep close to {guest.title}." }
+
+pub const nothing_happens = "Time passes, and nothing else does."
+pub const out_of_patience = "{capitalized(spelled(patience))} minutes have gone by."
+pub const farewell = "You hang up your apron."
 pub const giving_up = "You sit down and shut your eyes, and let the hour go on without you."
 
 pub const good_ending = """
@@ -43,7 +55,7 @@ pub table Help | usage: Str          | meaning: Str {
   get          | "take THING"        | "Pick it up. Then USE THING, or GIVE THING TO GUEST."
   curtains     | "close curtains"    | "Should it come to that."
   wait         | "wait"              | "Until something happens. Or WAIT 5, or WAIT UNTIL 3:20."
-  follow       | "follow GUEST"      | "Until you see something new, for ten minutes at most. Or FOLLOW PIP UNTIL 3:20."
+  follow       | "follow GUEST"      | "Until you see something new, for {spelled(patience)} minutes at most. Or FOLLOW PIP UNTIL 3:20."
   repeat       | "repeat until 3:20" | "Do what you did last loop, from this minute until then."
   repeat_loop  | "repeat 2"          | "The same for loop 2. Add a time to stop early."
   redo         | "redo until 3:20"   | "Like REPEAT, for when you've changed something. It catches up on last loop's errands, which are all but its walks and waits, and skips those that you've done."

@@ -15,6 +15,8 @@ pub table action_words(action: Action) -> Text {
   :close_curtains      => "closed the curtains"
 }
 
+pub fn retracing_words(loop_number: Int) -> Text { "You retrace loop {loop_number}." }
+
 // Why a replay of these steps ended before its time. Returns none if it didn't.
 pub fn early_end_words(loop_number: Int, steps: [Step], end: ReplayEnd) -> Text? {
   match end {
@@ -37,9 +39,4 @@ pub fn given_up_words(loop_number: Int, minute: Minute) -> Text {
 
 pub fn undone_words(loop_number: Int, times: [Minute]) -> Text {
   "Left undone from loop {loop_number}: {times.map(time => clock_time(time)).join(", ")}."
-}
-
-pub fn no_errand_words(loop_number: Int, minute: Minute) -> Text {
-  "You ran no errand at {clock_time(minute)} in loop {loop_number}. "
-    + "RECALL {loop_number} lists what you did."
 }

@@ -9,6 +9,15 @@ pub fn capitalized(text: Str) -> Text {
   first.upper_ascii() + text[first.size..]
 }
 
+const small_numbers = [
+  "zero", "one", "two", "three", "four", "five", "six", "seven", "eight", "nine", "ten",
+]
+
+// Prose spells a small number, and gives any other in digits.
+pub fn spelled(number: Int) -> Text {
+  if small_numbers.get(number) is some(word) { word } else { "{number}" }
+}
+
 // Such as "Pip, Odile and Ines".
 pub fn listed(items: [Text], conjunction: Str = "and") -> Text {
   if items.size < 2 { return items.join("") }
@@ -16,5 +25,6 @@ pub fn listed(items: [Text], conjunction: Str = "and") -> Text {
 }
 
 expect capitalized("the Colonel") == "The Colonel"
+expect spelled(10) == "ten" and spelled(15) == "15"
 expect listed(["Pip"]) == "Pip"
 expect listed(["Pip", "Odile", "Ines"], "or") == "Pip, Odile or Ines"
