@@ -14,13 +14,13 @@ test parse {
   "knight pip"                            => :act(:tell(:pip, :knight))
   "give colonel coffee"                   => :act(:give(:coffee, :colonel))
   "?"                                     => :help
-  "wait"                                  => :wait(:until_news)
+  "wait"                                  => :wait(:untimed)
   "wait for 5 minutes"                    => :wait(:minutes(5))
   "wait 1 minute"                         => :wait(:minutes(1))
   "wait for 5"                            => :wait(:minutes(5))
   "wait for 3:20."                        => :wait(:until(20))
   "wait until 3:20"                       => :wait(:until(20))
-  "follow pip"                            => :follow(:pip, :until_news)
+  "follow pip"                            => :follow(:pip, :untimed)
   "follow the best man till 3:40"         => :follow(:teddy, :until(40))
   "repeat"                                => :repeat(none, none, :full)
   "repeat 2"                              => :repeat(2, none, :full)

@@ -42,6 +42,10 @@ pub data Report {
   learned: List<Secret>,
 }
 
+pub fn Report.has_anything_to_tell(self) -> Bool {
+  @has_entered or @deed is not none or not @appeared.is_empty() or not @changes.is_empty()
+}
+
 pub fn Report.has_new_story(self) -> Bool { @new.any(sight => sight.is_story()) }
 
 // How a spot differs from last time.

@@ -21,7 +21,7 @@ test "a wait or a follow is only given a span that its line plainly asks for" {
     said = line.replace(" the", "")
     match command {
       :wait(span) | :follow(_, span) => match span {
-        :until_news => said != verb
+        :untimed => said != verb
         :minutes(count) => not said.words().has("{count}") or said.contains("until")
         :until(end) => not names_time(said, end)
       }

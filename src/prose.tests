@@ -64,7 +64,9 @@ fn untold_sights(last_view: List<Sight>?, previous: Turn, turn: Turn) -> List<Si
   if last_view is some(sights) { _ = narrator.witness(:wait, Turn { ..turn, sights }) }
   narrator.begin_loop()
   _ = narrator.witness(:wait, previous)
-  text = printed(narrator.witness(:wait, turn))
+  report = narrator.witness(:wait, turn)
+  text = printed(report)
+  expect report.has_anything_to_tell() == not text.is_empty()
   turn.sights.filter(sight => {
     was_in_view = previous.hour.room == turn.hour.room and previous.sights.has(sight)
     not was_in_view and not tells(text, sight, turn.deed, turn.sights)

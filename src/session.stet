@@ -88,7 +88,7 @@ spec fn furthest_minute(command: Command, hour: Hour) -> Int {
 // The minute that a span asks for. One with no time asks for ten minutes, and may end sooner.
 spec fn asked_end(span: Span, now: Minute) -> Int {
   match span {
-    :until_news => min(now + 10, 60)
+    :untimed => min(now + 10, 60)
     :minutes(count) => min(now + count, 60)
     :until(end) => end
   }
@@ -196,6 +196,12 @@ fn Session.walk(edit self, goal: Room) {
   }
 }
 
+// These two differ on purpose. Someone who waits is watching the room, so anything at all stops
+// them. Someone who follows is told of every room and guest on the way, so it takes an event that
+// they've never seen. A familiar one doesn't stop them, even if it differs from last time.
+fn stops_plain_wait(report: Report) -> Bool { report.has_anything_to_tell() }
+fn stops_plain_follow(report: Report) -> Bool { report.has_new_story() }
+
 fn Session.wait(edit self, span: Span) {
   claim fails
     == (old @game.hour.minute == 60 or (span is :until(end) and end <= old @game.hour.minute))
@@ -203,17 +209,18 @@ fn Session.wait(edit self, span: Span) {
   claim if succeeds {
     asked = asked_end(span, old @game.hour.minute)
     @game.hour.minute == asked
-      or (span is :until_news and old @game.hour.minute < @game.hour.minute < asked)
+      or (span is :untimed and old @game.hour.minute < @game.hour.minute < asked)
   }
 
   end = @end_of(span)
-  lines_before = @page.lines.size
+  var has_told = false
   while @game.hour.minute < end {
-    _ = @act(:wait)
-    if span is :until_news and @page.lines.size > lines_before { return }
+    report = @act(:wait)
+    if span is :untimed and stops_plain_wait(report) { return }
+    if report.has_anything_to_tell() { has_told = true }
   }
 
-  if @page.lines.size == lines_before { @page.say(frame.nothing_happens) }
+  if not has_told { @page.say(frame.nothing_happens) }
 }
 
 fn Session.follow(edit self, guest: Guest, span: Span) {
@@ -223,7 +230,7 @@ fn Session.follow(edit self, guest: Guest, span: Span) {
   claim if succeeds {
     asked = asked_end(span, old @game.hour.minute)
     @game.hour.minute == asked
-      or (span is :until_news and old @game.hour.minute < @game.hour.minute < asked)
+      or (span is :untimed and old @game.hour.minute < @game.hour.minute < asked)
   }
 
   end = @end_of(span)
@@ -234,17 +241,17 @@ fn Session.follow(edit self, guest: Guest, span: Span) {
   @page.say(frame.following(guest))
   while @game.hour.minute < end {
     report = @act(step_after(@game.hour, guest))
-    if span is :until_news and report.has_new_story() { return }
+    if span is :untimed and stops_plain_follow(report) { return }
   }
 
-  if span is :until_news and not @game.hour.is_over() { @page.say(frame.out_of_patience) }
+  if span is :untimed and not @game.hour.is_over() { @page.say(frame.out_of_patience) }
 }
 
 fn Session.end_of(self, span: Span) -> Minute {
   now = @game.hour.minute
   if @game.hour.is_over() { fail Refusal.hour_is_over }
   match span {
-    :until_news => min(now + patience, four_o_clock)
+    :untimed => min(now + patience, four_o_clock)
     :minutes(count) => min(now + count, four_o_clock)
     :until(end) if end > now => end
     :until(_) => fail Objection.too_late(now)

@@ -70,7 +70,7 @@ fn Model.walk(edit self, goal: Room) {
 // Returns none if the span has no minutes left in it.
 fn Model.end_of(edit self, span: Span) -> Int? {
   end = match span {
-    :until_news => @hour.minute + 10
+    :untimed => @hour.minute + 10
     :minutes(count) => @hour.minute + count
     :until(minute) => minute
   }
@@ -89,7 +89,7 @@ fn Model.end_of(edit self, span: Span) -> Int? {
 fn Model.wait(edit self, span: Span) {
   end = @end_of(span) else return
   var has_news = false
-  while @hour.minute < end and not (has_news and span is :until_news) {
+  while @hour.minute < end and not (has_news and span is :untimed) {
     expect @act(:wait)
     if not has_nothing_to_tell(@past(), @now()) { has_news = true }
   }
@@ -114,10 +114,10 @@ fn Model.follow(edit self, guest: Guest, span: Span) {
     // The guest never gets further ahead, unless the gong calls the caterer away.
     expect @hour.minute == 60 or @hour.room.distance(@hour.place_of(guest)) <= gap
     is_new = @now().sights.any(sight => sight is :scene(_) and not has_seen(@past(), sight))
-    if span is :until_news and is_new { return }
+    if span is :untimed and is_new { return }
   }
 
-  if span is :until_news and @hour.minute < 60 { @remarks.push("Ten minutes have gone by.") }
+  if span is :untimed and @hour.minute < 60 { @remarks.push("Ten minutes have gone by.") }
 }
 
 fn Model.repeat(edit self, chosen: Int?, chosen_end: Minute?) {
@@ -400,7 +400,7 @@ fn typed_without(times: [Minute]) -> Text {
 }
 
 table typed_span(span: Span) -> Text {
-  :until_news     => ""
+  :untimed        => ""
   :minutes(count) => "{count}"
   :until(end)     => "until {clock_time(end)}"
 }
@@ -414,7 +414,7 @@ fn any_span(now: Minute, edit rng: random.Rng) -> Span {
   match rng.below(4) {
     0 => :minutes(1 + rng.below(12))
     1 => :until(any_minute(now, edit rng))
-    else => :until_news
+    else => :untimed
   }
 }
 

@@ -3,12 +3,13 @@ import ../minutes { Minute, four_o_clock, parse_time }
 import ./confusion { Confusion }
 import ./words { Word, texts_of }
 
-// How long to keep at something.
-pub type Span = until_news | minutes(Minute) | until(Minute)
+// How long to keep at something. A plain WAIT or FOLLOW is `untimed`, and each has its own rule
+// for when to stop.
+pub type Span = untimed | minutes(Minute) | until(Minute)
 
 // Unlike a noun, a time has to be all that's there, since a misread one would waste the loop.
 pub fn span(words: [Word]) -> Span {
-  if words.is_empty() { return :until_news }
+  if words.is_empty() { return :untimed }
   rest = texts_of(if words[0].text == "for" { words[1..] } else { words })
   match rest {
     [word] | [word, "minute" | "minutes"]

@@ -6,7 +6,7 @@ test "a walk doesn't carry on into the next loop" {
   expect reply("wait 59; terrace").ends_with("-- 3:00 in the kitchen, loop 2 --")
 }
 
-test "a plain wait stops at news, or after ten minutes" {
+test "a plain wait stops at the first thing told, or after ten minutes" {
   expect reply("wait").ends_with("-- 3:02 in the kitchen, loop 1 --")
   expect reply("cellar; wait until 3:10; wait")
     == "Time passes, and nothing else does. -- 3:20 in the cellar, loop 1 --"
@@ -20,7 +20,7 @@ test "a guest can be followed only from where they are, or have just left" {
 test "following a guest stops at each new event, and passes over familiar ones" {
   expect reply("follow pip; follow pip").ends_with("-- 3:08 in the ballroom, loop 1 --")
 
-  // This news comes in the second follow's tenth minute, so it's the news that stops it.
+  // This event comes in the second follow's tenth minute, so it's the event that stops it.
   expect reply("follow pip until 3:15; reset; follow pip; follow pip")
     .ends_with("[A secret: Pip is a KNIGHT in need of a quest.] -- 3:20 on the terrace, loop 2 --")
 }
@@ -52,7 +52,7 @@ test "a plain follow stops after ten minutes, and says so unless it's four" {
   expect last.ends_with("-- 3:00 in the kitchen, loop 3 --") and not last.contains("Ten minutes")
 }
 
-test "a follow that stops at news or at its own time has no word of ten minutes" {
+test "a follow that stops at a new event or at its own time has no word of ten minutes" {
   news = reply("follow pip")
   expect news.contains("colander") and not news.contains("Again")
   expect news.ends_with("-- 3:02 in the kitchen, loop 1 --") and not news.contains("Ten minutes")
