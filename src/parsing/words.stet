@@ -12,10 +12,8 @@ const sentence_punctuation = ascii_set(".,!?\"'")
 pub fn words_of(line: Str) -> List<Word> {
   line.words().map(typed => {
     is_fraction = typed.bytes is ['.', '0'..='9', ..]
-    Word {
-      text: if is_fraction { typed } else { typed.trim_chars(sentence_punctuation) },
-      name: unicode.trim_where(typed, c => unicode.category(c).label.starts_with("P")),
-    }
+    text = if is_fraction { typed } else { typed.trim_chars(sentence_punctuation) }
+    Word { text, name: unicode.trim_where(text, c => unicode.category(c).label.starts_with("P")) }
   })
 }
 
